@@ -1,0 +1,18 @@
+# Notes
+
+## Open questions
+SPEC.md leaves these open. Each says what the program does until the owner decides.
+
+1. **Are the seconds of a joined interruption billed?** No. They count toward the minimum length, but the logo wasn't on screen, so the sponsor doesn't pay for them.
+2. **Does joining cross placements?** No. A glimpse of the shirt followed by a glimpse of a board is two glimpses. Nor does it cross broadcasts.
+3. **Where does clutter come from?** Staff count the competing logos in each record. It isn't worked out from other sponsors' records, since a shot also has logos that nobody logs.
+4. **Do the floor and the cap cover the bonus, and are they for a match or a season?** They apply to one match, to the exposure of all its broadcasts plus the bonus.
+5. **What is a result bonus?** A fixed amount for a win, a draw or a loss, added once for the match, even if the sponsor was never seen.
+
+## Rules that must always hold
+1. A sponsor pays at most once for each second of each broadcast, at its most valuable visible placement.
+2. A sponsor never pays for a second in which its logo wasn't on screen.
+3. An appearance that's still under the minimum length after joining earns nothing.
+4. Splitting a continuous appearance into adjoining records never changes the fee.
+5. The fee is never under the contract's floor or over its cap.
+6. The invoice adds up to the centavo: its placements, its bonus and its adjustment make the fee.
