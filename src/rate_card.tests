@@ -1,0 +1,39 @@
+import ./samples { card, plain }
+
+test "a size band starts at its own percent, and ends just before the next" {
+  expect card().size_weight(0) == 0.5
+  expect card().size_weight(0.99) == 0.5
+  expect card().size_weight(1) == 1
+  expect card().size_weight(4.99) == 1
+  expect card().size_weight(5) == 2
+  expect card().size_weight(100) == 2
+}
+
+test "the last clutter weight covers any larger number of logos" {
+  expect card().clutter_weight(0) == 1
+  expect card().clutter_weight(1) == 0.8
+  expect card().clutter_weight(each(2, 3, Int.max_value())) == 0.6
+}
+
+test "the weights for size, position and clutter are multiplied" {
+  expect card().weigh(plain) == full_weight
+  expect card().weigh(Look { ..plain, position: :corner }) == full_weight * 4 / 10
+  expect card().weigh(Look { screen_percent: 6, position: :edge, competing_logos: 1 })
+    == full_weight * 12 / 10
+}
+
+test "a card that could be read in two ways, or has no weight for some logo, is refused" {
+  (good, bad, message) = each(
+    (`"board"`, `"shirt"`, `"placements": can't repeat a name`),
+    (`"from_percent":0.00`, `"from_percent":0.1`, `"size_bands": must start at 0 percent and rise`),
+    (`"from_percent":5.00`, `"from_percent":1`, `"size_bands": must start at 0 percent and rise`),
+    (`[1.0000,0.8000,0.6000]`, `[]`, `"clutter_weights": can't be empty`),
+    (`"rate":60.00`, `"rate":-60`, `"placements[1].rate": can't be negative`),
+  )
+  _ = json.decode_strict<RateCard>(json.encode(card()).replace(good, bad)) catch e {
+    expect "{e}" == message
+    return
+  }
+
+  expect false
+}
