@@ -1,5 +1,6 @@
 // Values that the tests of several modules share.
 import ./rate_card { Look, Placement, PositionWeights, RateCard, SizeBand }
+import ./tracks { Appearance }
 
 pub fn card() -> RateCard {
   RateCard {
@@ -20,3 +21,11 @@ pub fn card() -> RateCard {
 pub const small = Look { screen_percent: 0.5, position: :center, competing_logos: 0 }
 pub const plain = Look { screen_percent: 2, position: :center, competing_logos: 0 }
 pub const large = Look { screen_percent: 8, position: :center, competing_logos: 0 }
+
+pub fn shirt(start: Int, end: Int, look: Look = plain) -> Appearance {
+  Appearance { placement: "shirt", start, end, look }
+}
+
+pub fn board(start: Int, end: Int, look: Look = plain) -> Appearance {
+  Appearance { placement: "board", start, end, look }
+}
