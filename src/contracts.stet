@@ -1,0 +1,37 @@
+// What a sponsor has agreed to pay for one match, apart from the rate card.
+import json { Json }
+import ./money { Amount }
+import ./rate_card { Name }
+
+// How the match ended for the club.
+pub type MatchResult = win | draw | loss
+
+pub data Bonuses { win: Amount = 0, draw: Amount = 0, loss: Amount = 0 }
+
+pub data Contract {
+  sponsor: Name,
+  floor: Amount = 0,
+  cap: Amount? = none,
+  bonuses: Bonuses = Bonuses {},
+} where floor <= (cap else floor), "the floor is above the cap"
+
+pub Contract is Json
+
+pub fn Contract.bonus(self, match_result: MatchResult) -> Amount {
+  match match_result {
+    :win => @bonuses.win
+    :draw => @bonuses.draw
+    :loss => @bonuses.loss
+  }
+}
+
+// Returns the fee for what was earned, which includes the bonus.
+pub fn Contract.limit(self, earned: Amount) -> Amount {
+  claim result >= @floor and if @cap is some(cap) { result <= cap }
+  claim if result > earned { result == @floor }
+  claim if result < earned { result == @cap }
+
+  if earned < @floor { return @floor }
+  if @cap is some(cap) and earned > cap { return cap }
+  earned
+}
