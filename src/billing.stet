@@ -1,0 +1,152 @@
+// The library's entry point: `bill` turns a sponsor's appearances in one match into an invoice.
+import big
+import ./broadcasts { Broadcast, Usage, meter }
+import ./contracts { Contract, MatchResult }
+import ./money { Amount, Brl }
+import ./rate_card { Placement, RateCard, full_weight }
+import ./tracks { Appearance }
+
+// The seconds on screen that are neither glimpses nor billed went to a more valuable placement.
+pub data Line {
+  placement: Text,
+  on_screen_seconds: Int,
+  glimpse_seconds: Int,
+  billed_seconds: Int,
+  amount: Amount,
+}
+
+// `lines` has one for each placement on the rate card, and `exposure` is their total. `adjustment`
+// is positive if the floor raised the fee, and negative if the cap cut it.
+pub data Invoice {
+  sponsor: Text,
+  lines: List<Line>,
+  exposure: Amount,
+  match_result: MatchResult,
+  bonus: Amount,
+  adjustment: Brl,
+  fee: Amount,
+}
+
+pub type Problem =
+  | repeated_broadcast(name: Text)
+  | unknown_placement(broadcast: Text, Appearance)
+  | no_audience(broadcast: Text, Appearance)
+  | too_large  // What was earned doesn't fit in a Brl, which goes up to R$ 92 quadrillion.
+
+// A rate is for a million viewers at full weight.
+const weighted_audience_per_rate = 1_000_000 * full_weight
+
+// Each broadcast has only this sponsor's appearances, in any order.
+pub fn bill(
+  card: RateCard,
+  contract: Contract,
+  broadcasts: [Broadcast],
+  match_result: MatchResult,
+) -> Invoice fails Problem {
+  claim if succeeds { is_billable(card, broadcasts) }
+  claim if is_billable(card, broadcasts) { succeeds or fails :too_large }
+  claim if succeeds {
+    result.fee >= contract.floor and if contract.cap is some(cap) { result.fee <= cap }
+  }
+
+  claim if succeeds {
+    result.lines.sum(line => line.amount.units) == result.exposure.units
+      and result.exposure + result.bonus + result.adjustment == result.fee
+  }
+
+  claim if succeeds and result.adjustment > 0 { result.fee == contract.floor }
+  claim if succeeds and result.adjustment < 0 { result.fee == contract.cap }
+
+  if find_problem(card, broadcasts) is some(problem) { fail problem }
+  usages = broadcasts.map(broadcast => meter(card, broadcast))
+  invoice_for(card, contract, usages, match_result) else fail Problem.too_large
+}
+
+// Says that no broadcast is given twice, and that each appearance has a rate and an audience.
+pub spec fn is_billable(card: RateCard, broadcasts: [Broadcast]) -> Bool {
+  every at, broadcast in broadcasts {
+    (every earlier in broadcasts[..at] { earlier.name != broadcast.name })
+      and broadcast.has_audience_throughout()
+      and every appearance in broadcast.appearances {
+        any placement in card.placements { placement.name == appearance.placement }
+      }
+  }
+}
+
+fn find_problem(card: RateCard, broadcasts: [Broadcast]) -> Problem? {
+  claim (result is none) == is_billable(card, broadcasts)
+
+  for at, broadcast in broadcasts {
+    if broadcasts[..at].any(earlier => earlier.name == broadcast.name) {
+      return :repeated_broadcast(broadcast.name)
+    }
+
+    for appearance in broadcast.appearances {
+      if not card.placements.any(placement => placement.name == appearance.placement) {
+        return :unknown_placement(broadcast.name, appearance)
+      }
+
+      if appearance.end > broadcast.length() { return :no_audience(broadcast.name, appearance) }
+    }
+  }
+
+  none
+}
+
+// `usages` has a row for each broadcast, with a column for each placement. This and the functions
+// below return none if an amount is too large.
+fn invoice_for(
+  card: RateCard,
+  contract: Contract,
+  usages: [List<Usage>],
+  match_result: MatchResult,
+) -> Invoice? {
+  var lines = List<Line>(), exposure: Amount = 0
+  for at, placement in card.placements {
+    invariant lines.sum(line => line.amount.units) == exposure.units
+
+    line = try line_for(placement, usages.map(row => row[at]))
+    exposure = try Brl.checked_add(exposure, line.amount)
+    lines.push(line)
+  }
+
+  bonus = contract.bonus(match_result)
+  earned = try Brl.checked_add(exposure, bonus)
+  fee = contract.limit(earned)
+  Invoice {
+    sponsor: contract.sponsor,
+    lines,
+    exposure,
+    match_result,
+    bonus,
+    adjustment: fee - earned,
+    fee,
+  }
+}
+
+// Everything before this is exact, and a line is rounded once, so that no second is lost to
+// rounding.
+fn line_for(placement: Placement, usages: [Usage]) -> Line? {
+  claim if result is some(line) {
+    exact = placement.rate.units * usages.sum(usage => usage.weighted_audience.value())
+    big.is_rounded_quotient(line.amount.units, exact, 1_000_000 * 1_000_000_000_000, :half_even)
+  }
+
+  var weighted_audience = big.Integer.from_int(0)
+  for at, usage in usages {
+    invariant weighted_audience.value() == usages[..at].sum(done => done.weighted_audience.value())
+
+    weighted_audience = weighted_audience.add(usage.weighted_audience)
+  }
+
+  centavos = weighted_audience.mul_int(placement.rate.units)
+      .div_rounded(big.Integer.from_int(weighted_audience_per_rate), :half_even)
+    else never
+  Line {
+    placement: placement.name,
+    on_screen_seconds: usages.sum(usage => usage.on_screen_seconds),
+    glimpse_seconds: usages.sum(usage => usage.glimpse_seconds),
+    billed_seconds: usages.sum(usage => usage.billed_seconds),
+    amount: Brl.units(try centavos.to_int()),
+  }
+}

@@ -1,0 +1,86 @@
+import ./contracts { Bonuses }
+import ./samples { board, card, large, shirt }
+
+fn no_limits() -> Contract { Contract { sponsor: "Aurora" } }
+
+fn broadcast(name: Str, viewers: Int, take appearances: List<Appearance>) -> Broadcast {
+  Broadcast { name, audience: [viewers], appearances }
+}
+
+fn fee_for(broadcasts: [Broadcast]) -> Amount { bill(card(), no_limits(), broadcasts, :draw).fee }
+
+test "an invoice has a line for each placement, over all the broadcasts" {
+  contract = Contract { sponsor: "Aurora", bonuses: Bonuses { win: 500 } }
+  tv = broadcast("TV", 2_000_000, [shirt(0, 10), board(5, 20), board(40, 41)])
+  stream = broadcast("Stream", 500_000, [shirt(0, 10, large)])
+  expect bill(card(), contract, [tv, stream], :win) == Invoice {
+    sponsor: "Aurora",
+    lines: [
+      Line {
+        placement: "shirt",
+        on_screen_seconds: 20,
+        glimpse_seconds: 0,
+        billed_seconds: 20,
+        amount: 3000,
+      },
+      Line {
+        placement: "board",
+        on_screen_seconds: 16,
+        glimpse_seconds: 1,
+        billed_seconds: 10,
+        amount: 1200,
+      },
+    ],
+    exposure: 4200,
+    match_result: :win,
+    bonus: 500,
+    adjustment: 0,
+    fee: 4700,
+  }
+}
+
+test "the floor and the cap apply after the bonus" {
+  contract = Contract {
+    sponsor: "Aurora",
+    floor: 1200,
+    cap: 1400,
+    bonuses: Bonuses { win: 500, draw: 300 },
+  }
+
+  (match_result, adjustment, fee) =
+    each((MatchResult.loss, 200, 1200), (MatchResult.draw, 0, 1300), (MatchResult.win, -100, 1400))
+  invoice = bill(card(), contract, [broadcast("TV", 1_000_000, [shirt(0, 10)])], match_result)
+  expect invoice.adjustment == Brl(adjustment) and invoice.fee == Brl(fee)
+}
+
+test "a sponsor who was never seen pays the floor" {
+  expect bill(card(), Contract { sponsor: "Aurora", floor: 50 }, [], :loss).fee == 50
+}
+
+test "a line is rounded once, with a tie going to the even centavo" {
+  // Each viewer is worth a hundredth of a centavo a second.
+  expect fee_for([broadcast("TV", 5, [shirt(0, 50)])]) == 0.02
+  expect fee_for([broadcast("TV", 7, [shirt(0, 50)])]) == 0.04
+  expect fee_for([broadcast("A", 1, [shirt(0, 40)]), broadcast("B", 1, [shirt(0, 40)])]) == 0.01
+}
+
+test "glimpses in different broadcasts aren't joined" {
+  expect fee_for([broadcast("A", 1000, [shirt(0, 2)]), broadcast("B", 1000, [shirt(2, 4)])]) == 0
+}
+
+test "what can't be priced is refused" {
+  sleeve = Appearance { ..shirt(0, 5), placement: "sleeve" }
+  expect fee_for([broadcast("TV", 1, [sleeve])]) fails :unknown_placement("TV", _)
+  expect fee_for([broadcast("TV", 1, [shirt(50, 61)])]) fails :no_audience("TV", _)
+  expect fee_for([broadcast("TV", 1, []), broadcast("TV", 1, [])]) fails :repeated_broadcast("TV")
+}
+
+test "an amount that's too large is refused" {
+  var dear = card()
+  dear.placements = [Placement { name: "shirt", rate: Brl.units(Int.max_value()) }]
+  tv = broadcast("TV", 1_000_000, [shirt(0, 3)])
+  expect bill(dear, no_limits(), [tv], :win) fails :too_large
+
+  generous = Contract { sponsor: "Aurora", bonuses: Bonuses { win: Brl.units(Int.max_value()) } }
+  expect bill(card(), generous, [tv], :win) fails :too_large
+}
