@@ -1,4 +1,6 @@
 // The library's entry point: `bill` turns a sponsor's appearances in one match into an invoice.
+part splitting
+
 import big
 import ./broadcasts { Broadcast, Usage, meter }
 import ./contracts { Contract, MatchResult }
@@ -58,8 +60,7 @@ pub fn bill(
   claim if succeeds and result.adjustment < 0 { result.fee == contract.cap }
 
   if find_problem(card, broadcasts) is some(problem) { fail problem }
-  usages = broadcasts.map(broadcast => meter(card, broadcast))
-  invoice_for(card, contract, usages, match_result) else fail Problem.too_large
+  invoice_for(card, contract, meter_all(card, broadcasts), match_result) else fail Problem.too_large
 }
 
 // Says that no broadcast is given twice, and that each appearance has a rate and an audience.
@@ -93,8 +94,18 @@ fn find_problem(card: RateCard, broadcasts: [Broadcast]) -> Problem? {
   none
 }
 
-// `usages` has a row for each broadcast, with a column for each placement. This and the functions
-// below return none if an amount is too large.
+// Returns a row for each broadcast, with a column for each placement.
+fn meter_all(card: RateCard, broadcasts: [Broadcast]) -> List<List<Usage>> {
+  proved require is_billable(card, broadcasts)
+  claim result.size == broadcasts.size
+  claim every at, broadcast in broadcasts {
+    meter(card, broadcast) returns _ and identical(result[at], meter(card, broadcast))
+  }
+
+  broadcasts.map(broadcast => meter(card, broadcast))
+}
+
+// This and `line_for` return none if an amount is too large.
 fn invoice_for(
   card: RateCard,
   contract: Contract,
