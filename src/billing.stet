@@ -56,6 +56,8 @@ pub fn bill(
       and result.exposure + result.bonus + result.adjustment == result.fee
   }
 
+  claim if succeeds { are_priced(result.lines, card, meter_all(card, broadcasts)) }
+  claim if succeeds { result.bonus == contract.bonus(match_result) }
   claim if succeeds and result.adjustment > 0 { result.fee == contract.floor }
   claim if succeeds and result.adjustment < 0 { result.fee == contract.cap }
 
@@ -71,6 +73,21 @@ pub spec fn is_billable(card: RateCard, broadcasts: [Broadcast]) -> Bool {
       and every appearance in broadcast.appearances {
         any placement in card.placements { placement.name == appearance.placement }
       }
+  }
+}
+
+// Says that the line has the placement's billed seconds, and their exact price to the nearest
+// centavo.
+spec fn is_priced(line: Line, placement: Placement, usages: [Usage]) -> Bool {
+  exact = placement.rate.units * usages.sum(usage => usage.weighted_audience.value())
+  line.placement == placement.name
+    and line.billed_seconds == usages.sum(usage => usage.billed_seconds)
+    and big.is_rounded_quotient(line.amount.units, exact, 1_000_000 * 1_000_000_000_000, :half_even)
+}
+
+spec fn are_priced(lines: [Line], card: RateCard, usages: [List<Usage>]) -> Bool {
+  lines.size == card.placements.size and every at, line in lines {
+    is_priced(line, card.placements[at], usages.map(row => row[at]))
   }
 }
 
@@ -112,9 +129,14 @@ fn invoice_for(
   usages: [List<Usage>],
   match_result: MatchResult,
 ) -> Invoice? {
+  proved require every row in usages { row.size == card.placements.size }
+
   var lines = List<Line>(), exposure: Amount = 0
   for at, placement in card.placements {
     invariant lines.sum(line => line.amount.units) == exposure.units
+    invariant lines.size == at and every done, line in lines {
+      is_priced(line, card.placements[done], usages.map(row => row[done]))
+    }
 
     line = try line_for(placement, usages.map(row => row[at]))
     exposure = try Brl.checked_add(exposure, line.amount)
@@ -138,10 +160,7 @@ fn invoice_for(
 // Everything before this is exact, and a line is rounded once, so that no second is lost to
 // rounding.
 fn line_for(placement: Placement, usages: [Usage]) -> Line? {
-  claim if result is some(line) {
-    exact = placement.rate.units * usages.sum(usage => usage.weighted_audience.value())
-    big.is_rounded_quotient(line.amount.units, exact, 1_000_000 * 1_000_000_000_000, :half_even)
-  }
+  claim if result is some(line) { is_priced(line, placement, usages) }
 
   var weighted_audience = big.Integer.from_int(0)
   for at, usage in usages {

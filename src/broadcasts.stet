@@ -116,6 +116,13 @@ pub fn meter(card: RateCard, broadcast: Broadcast) -> List<Usage> {
   proved require broadcast.has_audience_throughout()
   claim result.size == card.placements.size
 
+  claim every placement, usage in result {
+    charged = timeline(card, broadcast).charges
+    usage.billed_seconds == charged.count(charge => charge?.placement == placement)
+      and usage.weighted_audience.value()
+        == audience_charged(charged, broadcast.audience, placement)
+  }
+
   // Overlapping placements never add up to more time than the sponsor was on screen.
   claim result.sum(usage => usage.billed_seconds) <= broadcast.seconds_on_screen()
 
