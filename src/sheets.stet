@@ -1,0 +1,121 @@
+// Reads the two CSV sheets that staff supply: the audience figures and the appearances.
+import csv
+import unicode
+import ./broadcasts { Broadcast }
+import ./rate_card { Count, Look, Name, Percent, Position }
+import ./timecode { Timecode }
+import ./tracks { Appearance }
+
+data AudienceRow { broadcast: Name, minute: Count, viewers: Count }
+
+AudienceRow is csv.Csv
+
+data AppearanceRow {
+  broadcast: Name,
+  sponsor: Name,
+  placement: Name,
+  start: Timecode,
+  end: Timecode,
+  screen_percent: Percent,
+  position: Position,
+  competing_logos: Count,
+}
+
+AppearanceRow is csv.Csv
+
+pub type SheetError =
+  | missing_column(name: Text)
+  | repeated_minute(line: Int, broadcast: Text, minute: Int)
+  | missing_minute(broadcast: Text, minute: Int)
+  | unknown_broadcast(line: Int, broadcast: Text)
+  | ends_too_soon(line: Int)
+
+pub SheetError is Shown {
+  fn text(self) -> Text {
+    match self {
+      :missing_column(name) => "the header row has no column named {name}"
+      :repeated_minute(line, broadcast, minute) =>
+        "line {line}: {broadcast} already has an audience for minute {minute}"
+      :missing_minute(broadcast, minute) => "{broadcast} has no audience for minute {minute}"
+      :unknown_broadcast(line, broadcast) => "line {line}: {broadcast} has no audience figures"
+      :ends_too_soon(line) => "line {line}: the end has to be after the start"
+    }
+  }
+}
+
+// One broadcast's figures so far, which may come in any order.
+data Figures { name: Text, viewers_by_minute: Map<Int, Count> = Map() }
+
+// Returns the broadcasts that the sheet names, with no appearances yet.
+pub fn read_audience(sheet: Str) -> List<Broadcast> {
+  var by_name = Map<Text, Figures>()
+  each_row<AudienceRow, SheetError>(sheet, (line, row) => {
+    edit figures =
+      by_name.get_or_insert(unicode.name_key(row.broadcast), Figures { name: row.broadcast })
+    if figures.viewers_by_minute.has(row.minute) {
+      fail SheetError.repeated_minute(line, row.broadcast, row.minute)
+    }
+
+    figures.viewers_by_minute[row.minute] = row.viewers
+  })
+
+  by_name.map((_, figures) => figures.broadcast())
+}
+
+// A missing minute is refused, since taking it for no viewers would silently lower the fee.
+fn Figures.broadcast(self) -> Broadcast {
+  audience = List.filled_by(@viewers_by_minute.size, minute => {
+    @viewers_by_minute.get(minute) else fail SheetError.missing_minute(@name, minute)
+  })
+
+  Broadcast { name: @name, audience, appearances: [] }
+}
+
+// Returns the broadcasts with the sponsor's rows added. The sheet may have other sponsors' too.
+pub fn with_appearances(
+  take broadcasts: List<Broadcast>,
+  sheet: Str,
+  sponsor: Str,
+) -> List<Broadcast> {
+  sponsor_key = unicode.name_key(sponsor)
+  broadcast_keys = broadcasts.map(broadcast => unicode.name_key(broadcast.name))
+  each_row<AppearanceRow, SheetError>(sheet, (line, row) => {
+    (start, end) = (row.start.seconds, row.end.seconds)
+    if end <= start { fail SheetError.ends_too_soon(line) }
+    if unicode.name_key(row.sponsor) != sponsor_key { return }
+
+    at = broadcast_keys.find(unicode.name_key(row.broadcast))
+      else fail SheetError.unknown_broadcast(line, row.broadcast)
+    look = Look {
+      screen_percent: row.screen_percent,
+      position: row.position,
+      competing_logos: row.competing_logos,
+    }
+
+    broadcasts[at].appearances.push(Appearance { placement: row.placement, start, end, look })
+  })
+
+  broadcasts
+}
+
+// Passes on each row that isn't blank, with its line number. A Brazilian spreadsheet separates
+// cells with semicolons, and then writes decimals with a comma.
+fn each_row<Row: csv.Csv + Owned, E>(sheet: Str, handle: fn(Int, Row) fails E) {
+  separator = csv.guess_separator(sheet)
+  options = csv.RecordOptions {
+    trim_cells: true,
+    decimal_mark: if separator == ';' { :comma } else { :point },
+  }
+
+  var reader = csv.named_reader(sheet, separator)
+  for column in csv.column_names<Row>() {
+    if not reader.names.any(name => name.trim() == column) {
+      fail SheetError.missing_column(column)
+    }
+  }
+
+  while reader.next() {
+    if reader.row.all(cell => cell.is_blank()) { continue }
+    handle(reader.line, reader.decode<Row>(options))
+  }
+}
