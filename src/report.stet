@@ -1,0 +1,37 @@
+// Writes an invoice for a person to read.
+import printf
+import unicode
+import ./billing { Invoice }
+import ./money { Brl, reais }
+
+pub fn as_text(invoice: Invoice) -> Text {
+  var rows: List<List<Text>> = [
+    ["Placement", "On screen", "Glimpses", "Outranked", "Billed", "Amount"],
+  ]
+  for line in invoice.lines {
+    outranked_seconds = line.on_screen_seconds - line.glimpse_seconds - line.billed_seconds
+    rows.push([
+      line.placement,
+      "{line.on_screen_seconds} s",
+      "{line.glimpse_seconds} s",
+      "{outranked_seconds} s",
+      "{line.billed_seconds} s",
+      reais(line.amount),
+    ])
+  }
+
+  rows.push([])
+  rows.push(total_row("Exposure", invoice.exposure))
+  rows.push(total_row("Bonus for a {invoice.match_result}", invoice.bonus))
+  if invoice.adjustment > 0 {
+    rows.push(total_row("Raised to the floor", invoice.adjustment))
+  }
+
+  if invoice.adjustment < 0 { rows.push(total_row("Cut to the cap", invoice.adjustment)) }
+  rows.push(total_row("Fee", invoice.fee))
+
+  columns = unicode.format_table(rows, [:left, :right, :right, :right, :right, :right])
+  "Exposure invoice for {printf.replace_control_chars(invoice.sponsor)}\n\n{columns}"
+}
+
+fn total_row(label: Str, amount: Brl) -> List<Text> { [label, "", "", "", "", reais(amount)] }
