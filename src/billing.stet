@@ -6,6 +6,7 @@ import ./broadcasts { Broadcast, Usage, meter }
 import ./contracts { Contract, MatchResult }
 import ./money { Amount, Brl }
 import ./rate_card { Placement, RateCard, full_weight }
+import ./timecode { Timecode }
 import ./tracks { Appearance }
 
 // The seconds on screen that are neither glimpses nor billed went to a more valuable placement.
@@ -34,6 +35,24 @@ pub type Problem =
   | unknown_placement(broadcast: Text, Appearance)
   | no_audience(broadcast: Text, Appearance)
   | too_large  // What was earned doesn't fit in a Brl, which goes up to R$ 92 quadrillion.
+
+pub Problem is Shown {
+  fn text(self) -> Text {
+    match self {
+      :repeated_broadcast(name) => "the broadcast {name} is given twice"
+      :unknown_placement(broadcast, appearance) =>
+        "{describe(broadcast, appearance)}: the rate card has no such placement"
+      :no_audience(broadcast, appearance) =>
+        "{describe(broadcast, appearance)}: the audience figures end before this does"
+      :too_large => "the amount earned is too large to invoice"
+    }
+  }
+}
+
+fn describe(broadcast: Str, appearance: Appearance) -> Text {
+  (start, end) = (Timecode { seconds: appearance.start }, Timecode { seconds: appearance.end })
+  "{appearance.placement} on {broadcast} from {start} to {end}"
+}
 
 // A rate is for a million viewers at full weight.
 const weighted_audience_per_rate = 1_000_000 * full_weight
