@@ -32,14 +32,17 @@ fn run(options: Options) {
   card = load(options.rates, text => json.decode_strict<RateCard>(text))
   contract = load(options.contract, text => json.decode_strict<Contract>(text))
   audiences = load(options.audience, text => sheets.read_audience(text))
-  broadcasts =
-    load(options.appearances, text => sheets.with_appearances(audiences, text, contract.sponsor))
-  invoice = billing.bill(card, contract, broadcasts, options.match_result) catch problem {
+  log = load(
+    options.appearances,
+    text => sheets.read_appearances(text, contract.sponsor, audiences),
+  )
+  invoice = billing.bill(card, contract, log.broadcasts, options.match_result) catch problem {
     fail Failure.bad_input("{problem}")
   }
 
-  // This is a valid invoice, but a misspelled sponsor is the likelier cause.
-  if broadcasts.all(broadcast => broadcast.appearances.is_empty()) {
+  // A misspelled sponsor still makes a valid invoice, so only the user can catch it.
+  for name in log.other_sponsors { Log.line("sponsor-invoice: left out the rows for {name}") }
+  if log.broadcasts.all(broadcast => broadcast.appearances.is_empty()) {
     Log.line("sponsor-invoice: warning: no appearance is for {contract.sponsor}")
   }
 

@@ -7,6 +7,7 @@ const audience: Str = embed "../example/audience.csv"
 const appearances: Str = embed "../example/appearances.csv"
 
 const inputs = "--rates rates --contract contract --audience audience --appearances appearances"
+const left_out = "sponsor-invoice: left out the rows for \"Banco Ipê\"\n"
 
 fn with_example(scene: fn()) {
   files = [
@@ -40,7 +41,8 @@ test "the example's invoice" with scenarios {
 
     """
   with_example(() => {
-    expect run_command("{inputs} --result win") == CommandResult { stdout: expected }
+    expect run_command("{inputs} --result win")
+      == CommandResult { stdout: expected, stderr: left_out }
   })
 }
 
@@ -81,7 +83,12 @@ test "a sponsor with no appearances is billed the floor, with a warning" with sc
     replace_in("contract", "Aurora", "Auroa")
     outcome = run_command("{inputs} --result loss")
     expect outcome.exit_code == 0 and outcome.stdout.ends_with(" R$ 5.000,00\n")
-    expect outcome.stderr == "sponsor-invoice: warning: no appearance is for \"Café Auroa\"\n"
+    expect outcome.stderr == """
+      sponsor-invoice: left out the rows for "Café Aurora"
+      sponsor-invoice: left out the rows for "Banco Ipê"
+      sponsor-invoice: warning: no appearance is for "Café Auroa"
+
+      """
   })
 }
 

@@ -71,18 +71,22 @@ fn Figures.broadcast(self) -> Broadcast {
   Broadcast { name: @name, audience, appearances: [] }
 }
 
-// Returns the broadcasts with the sponsor's rows added. The sheet may have other sponsors' too.
-pub fn with_appearances(
-  take broadcasts: List<Broadcast>,
-  sheet: Str,
-  sponsor: Str,
-) -> List<Broadcast> {
+// `other_sponsors` has the names in the rows that were left out. Show them to the user, since a
+// misspelling of this sponsor's name would be among them.
+pub data SponsorLog { broadcasts: List<Broadcast>, other_sponsors: List<Text> }
+
+// Adds the sponsor's rows to the broadcasts that `read_audience` returned.
+pub fn read_appearances(sheet: Str, sponsor: Str, take broadcasts: List<Broadcast>) -> SponsorLog {
+  var other_sponsors = Set<Text>()
   sponsor_key = unicode.name_key(sponsor)
   broadcast_keys = broadcasts.map(broadcast => unicode.name_key(broadcast.name))
   each_row<AppearanceRow, SheetError>(sheet, (line, row) => {
     (start, end) = (row.start.seconds, row.end.seconds)
     if end <= start { fail SheetError.ends_too_soon(line) }
-    if unicode.name_key(row.sponsor) != sponsor_key { return }
+    if unicode.name_key(row.sponsor) != sponsor_key {
+      _ = other_sponsors.add(row.sponsor)
+      return
+    }
 
     at = broadcast_keys.find(unicode.name_key(row.broadcast))
       else fail SheetError.unknown_broadcast(line, row.broadcast)
@@ -95,7 +99,7 @@ pub fn with_appearances(
     broadcasts[at].appearances.push(Appearance { placement: row.placement, start, end, look })
   })
 
-  broadcasts
+  SponsorLog { broadcasts, other_sponsors: other_sponsors.keys() }
 }
 
 // Passes on each row that isn't blank, with its line number. A Brazilian spreadsheet separates

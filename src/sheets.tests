@@ -5,9 +5,11 @@ const audience_header = "broadcast,minute,viewers\n"
 const appearance_header =
   "broadcast,sponsor,placement,start,end,screen_percent,position,competing_logos\n"
 
-fn appearances_in(sheet: Str) -> List<Appearance> {
-  with_appearances(read_audience("{audience_header}TV,0,5"), sheet, "Café Sol")[0].appearances
+fn log_in(sheet: Str) -> SponsorLog {
+  read_appearances(sheet, "Café Sol", read_audience("{audience_header}TV,0,5"))
 }
+
+fn appearances_in(sheet: Str) -> List<Appearance> { log_in(sheet).broadcasts[0].appearances }
 
 fn audience_error(rows: Str) -> Text {
   _ = read_audience(audience_header + rows) catch e { return "{e}" }
@@ -45,6 +47,11 @@ test "a thousands separator is never taken for a decimal mark" {
 test "only the sponsor's rows are kept, whatever their case" {
   rows = "TV,CAFÉ SOL,shirt,0:05,0:09,2,center,0\nRadio,Aurora,roof,0,9,2,center,0\ntv,Café Sol,board,1,2,0.5,center,0\n"
   expect appearances_in(appearance_header + rows) == [shirt(5, 9), board(1, 2, small)]
+}
+
+test "each name that was left out is reported once" {
+  rows = ["Aurora", "Café Sol", "Cafe Sol", "Aurora"].map(name => "TV,{name},shirt,0,9,2,center,0")
+  expect log_in(appearance_header + rows.join("\n")).other_sponsors == ["Aurora", "Cafe Sol"]
 }
 
 test "a Brazilian spreadsheet's export is read" {
