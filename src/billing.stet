@@ -2,6 +2,7 @@
 part splitting
 
 import big
+import json { Json }
 import ./broadcasts { Broadcast, Usage, meter }
 import ./contracts { Contract, MatchResult }
 import ./money { Amount, Brl }
@@ -29,6 +30,8 @@ pub data Invoice {
   adjustment: Brl,
   fee: Amount,
 }
+
+pub Invoice is Json
 
 pub type Problem =
   | repeated_broadcast(name: Text)

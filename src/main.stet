@@ -16,9 +16,10 @@ data Options {
   audience: cli.File,         // each broadcast's viewers by minute, in CSV
   appearances: cli.File,      // the timed logo appearances, in CSV
   match_result: MatchResult,  // how the match ended for the club
+  as_json: Bool,              // print JSON in place of a table
 }
 
-Options is cli.Cli { match_result as "--result" }
+Options is cli.Cli { match_result as "--result", as_json as "--json" }
 
 // Each holds the message for the user.
 type Failure = bad_input(Text) | read_failed(Text) | write_failed(Text)
@@ -46,7 +47,8 @@ fn run(options: Options) {
     Log.line("sponsor-invoice: warning: no appearance is for {contract.sponsor}")
   }
 
-  io.write_stdout(report.as_text(invoice)) catch e {
+  output = if options.as_json { report.as_json(invoice) } else { report.as_text(invoice) }
+  io.write_stdout(output) catch e {
     fail Failure.write_failed("the output is incomplete: {e.text()}")
   }
 }

@@ -46,6 +46,23 @@ test "the example's invoice" with scenarios {
   })
 }
 
+test "the example's invoice in JSON" with scenarios {
+  expected = [
+    `{"sponsor":"Café Aurora","lines":[`,
+    `{"placement":"shirt front","on_screen_seconds":30,"glimpse_seconds":0,"billed_seconds":30,`,
+    `"amount":5950.00},`,
+    `{"placement":"sleeve","on_screen_seconds":2,"glimpse_seconds":2,"billed_seconds":0,`,
+    `"amount":0.00},`,
+    `{"placement":"LED board","on_screen_seconds":33,"glimpse_seconds":0,"billed_seconds":28,`,
+    `"amount":3960.00}],`,
+    `"exposure":9910.00,"match_result":"draw","bonus":1000.00,"adjustment":0.00,"fee":10910.00}`,
+  ].join("")
+  with_example(() => {
+    expect run_command("{inputs} --result draw --json")
+      == CommandResult { stdout: "{expected}\n", stderr: left_out }
+  })
+}
+
 test "a mistake in a file is reported, and no invoice is printed" with scenarios {
   (file, before, after, message) = each(
     ("contract", `"cap"`, `"cpa"`, "contract: line 4: cpa isn't allowed here. Did you mean cap?"),

@@ -1,8 +1,11 @@
-// Writes an invoice for a person to read.
+// Writes an invoice for a person or a program to read.
+import json
 import printf
 import unicode
 import ./billing { Invoice }
 import ./money { Brl, reais }
+
+pub fn as_json(invoice: Invoice) -> Text { "{json.encode(invoice)}\n" }
 
 pub fn as_text(invoice: Invoice) -> Text {
   var rows: List<List<Text>> = [
