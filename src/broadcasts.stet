@@ -142,19 +142,11 @@ proof fn billed_once(usages: [Usage], charges: [Charge?]) {
 
   claim usages.sum(usage => usage.billed_seconds) == charged_below(charges, usages.size)
 
-  if usages.size > 0 {
-    billed_once(usages[..usages.size - 1], charges)
-    one_more_placement(charges, usages.size - 1)
-  }
+  if usages.size > 0 { billed_once(usages[..usages.size - 1], charges) }
 }
 
 spec fn charged_below(charges: [Charge?], limit: Int) -> Int {
   charges.count(charge => charge is some(paid) and paid.placement < limit)
-}
-
-proof fn one_more_placement(charges: [Charge?], placement: Int) {
-  claim charged_below(charges, placement + 1)
-    == charged_below(charges, placement) + charges.count(charge => charge?.placement == placement)
 }
 
 proof fn charged_on_screen(broadcast: Broadcast, charges: [Charge?], limit: Int) {

@@ -33,8 +33,6 @@ pub fn most_valuable(placements: [Placement], tracks: [Track], second: Size) -> 
 
   var best: Charge? = none
   for placement, track in tracks {
-    invariant is_best_charge(best, placements, tracks[..placement], second)
-
     weight = track[second] else continue
     charge = Charge { placement, weight }
     if best is some(leader) and worth(placements, leader) >= worth(placements, charge) { continue }

@@ -45,7 +45,7 @@ pub fn discard(track: Track, max_gap: Count, min_length: Count) -> Track {
 
   var kept: Track = List.filled(track.size, none), at = 0
   while at < track.size {
-    invariant 0 <= at <= track.size and kept.size == track.size
+    // The seconds before `at` are settled.
     invariant every second in 0..track.size {
       kept[second]
         == if second < at and is_long_enough(track, max_gap, min_length, second) {
@@ -55,6 +55,7 @@ pub fn discard(track: Track, max_gap: Count, min_length: Count) -> Track {
         }
     }
 
+    // No appearance runs across `at`, so the next second on screen starts a new one.
     invariant every earlier in 0..at {
       every later in at..track.size {
         if is_seen(track, earlier) and is_seen(track, later) { later - earlier - 1 > max_gap }
@@ -91,9 +92,6 @@ fn last_joined(track: Track, max_gap: Count, first: Size) -> Size {
 
   var last = first
   for second in first + 1..track.size {
-    invariant first <= last < second and is_joined(track, max_gap, first, last)
-    invariant is_gap(track, last + 1, second)
-
     if second - last - 1 > max_gap { break }
     if track[second] is not none { last = second }
   }

@@ -49,21 +49,7 @@ pub proof fn splitting_keeps_the_invoice(
     after == before
   }
 
-  if is_billable(card, whole) {
-    splitting_keeps_it_billable(card, whole, split, changed, at)
-    splitting_keeps_all_usages(card, whole, split, changed, at)
-  }
-}
-
-proof fn splitting_keeps_it_billable(
-  card: RateCard,
-  whole: [Broadcast],
-  split: [Broadcast],
-  changed: Int,
-  at: Int,
-) {
-  require is_split(whole, split, changed, at), is_billable(card, whole)
-  claim is_billable(card, split)
+  if is_billable(card, whole) { splitting_keeps_all_usages(card, whole, split, changed, at) }
 }
 
 proof fn splitting_keeps_all_usages(

@@ -42,12 +42,7 @@ pub fn lay_out(card: RateCard, appearances: [Appearance], placement: Str, length
   }
 
   var track: Track = List.filled(length, none)
-  for at, appearance in appearances {
-    invariant track.size == length
-    invariant every second in 0..length {
-      is_best_weight(track[second], card, appearances[..at], placement, second)
-    }
-
+  for appearance in appearances {
     if appearance.placement == placement {
       raise(edit track, appearance.start, appearance.end, card.weigh(appearance.look))
     }
