@@ -16,3 +16,17 @@ SPEC.md leaves these open. Each says what the program does until the owner decid
 4. Splitting a continuous appearance into adjoining records never changes the fee.
 5. The fee is never under the contract's floor or over its cap.
 6. The invoice adds up to the centavo: its placements, its bonus and its adjustment make the fee.
+
+## Other rules
+- Each line is rounded once, over all the broadcasts, and half a centavo goes to the even one.
+- If two placements are worth the same in a second, the one that the rate card lists first is billed.
+- Where records of one placement overlap, the highest weight counts, so a repeated record changes nothing.
+- Records of one placement are joined even if their size, position or clutter differs. Each second keeps its own weight.
+- An appearance's length includes the seconds in which another placement outranks it. A glimpse outranks nothing.
+- Every placement on the rate card has a line, even if it earned nothing.
+- In the sheets, a sponsor's or a broadcast's name matches whatever its case, but its accents count. A placement's name has to match the rate card exactly.
+- No invoice is made if a minute's audience is missing or repeated, or if one of the sponsor's records has an unknown broadcast or placement, or outlasts the audience figures. Another sponsor's rows only have to be well formed.
+- A number with a thousands separator is refused, and so is an unknown field in a JSON file. Extra columns in a sheet are ignored.
+- A sponsor with no appearances gets an invoice for its bonus or its floor, and the command warns of it.
+- A weight is 0 to 100, with up to four decimal places. A rate has up to two, as does a screen percent.
+- Earnings over about R$ 92 quadrillion are refused, even if there's a cap.
