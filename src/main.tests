@@ -95,6 +95,66 @@ test "a mistake in a file is reported, and no invoice is printed" with scenarios
   })
 }
 
+test "an amount with a thousands dot is refused, with its file and field" with scenarios {
+  (file, before, after, field) = each(
+    ("contract", "3000.00", "3.000", "bonuses.win"),
+    ("contract", "3000.00", "3.250", "bonuses.win"),
+    ("contract", "3000.00", `"3.000"`, "bonuses.win"),
+    ("contract", "5000.00", "5.000", "floor"),
+    ("contract", "\"floor\": 5000.00,\n  \"cap\": 12000.00", `"cap": 12.000`, "cap"),
+    ("contract", "1000.00", "1.000", "bonuses.draw"),
+    ("rates", "100.00", "1.500", "placements[0].rate"),
+  )
+  with_example(() => {
+    replace_in(file, before, after)
+    expect run_command("{inputs} --result win") == CommandResult {
+      exit_code: 1,
+      stderr: "sponsor-invoice: {file}: \"{field}\": must have at most 2 digits after the point\n",
+    }
+  })
+}
+
+// Bills a win, and expects each label's row of the invoice to end with its amount.
+fn expect_rows(rows: [(Str, Str)]) {
+  outcome = run_command("{inputs} --result win")
+  expect outcome.exit_code == 0
+  for (label, amount) in rows {
+    expect outcome.stdout.lines().any(row => row.starts_with(label) and row.ends_with(" {amount}"))
+  }
+}
+
+test "a rate in the thousands is billed if it has no separator" with scenarios {
+  with_example(() => {
+    replace_in("rates", "100.00", "1500")
+    expect_rows([
+      ("shirt front", "R$ 89.250,00"),
+      ("Exposure", "R$ 93.210,00"),
+      ("Cut to the cap", "-R$ 84.210,00"),
+      ("Fee", "R$ 12.000,00"),
+    ])
+  })
+}
+
+test "an amount can have one decimal place, and a weight three" with scenarios {
+  with_example(() => {
+    replace_in("contract", "3000.00", "1000.5")
+    replace_in("rates", "0.75", "0.750")
+    replace_in("rates", "[1,", "[1.000,")
+    expect_rows([("Exposure", "R$ 9.910,00"), ("Bonus", "R$ 1.000,50"), ("Fee", "R$ 10.910,50")])
+  })
+}
+
+test "a name can have a thousands dot" with scenarios {
+  with_example(() => {
+    replace_in("contract", "Café Aurora", "Rádio 1.000")
+    expect_rows([
+      ("Bonus", "R$ 3.000,00"),
+      ("Raised to the floor", "R$ 2.000,00"),
+      ("Fee", "R$ 5.000,00"),
+    ])
+  })
+}
+
 test "a sponsor with no appearances is billed the floor, with a warning" with scenarios {
   with_example(() => {
     replace_in("contract", "Aurora", "Auroa")
