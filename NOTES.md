@@ -16,6 +16,7 @@ SPEC.md leaves these open. Each says what the program does until the owner decid
 4. Splitting a continuous appearance into adjoining records never changes the fee.
 5. The fee is never under the contract's floor or over its cap.
 6. The invoice adds up to the centavo: its placements, its bonus and its adjustment make the fee.
+7. An amount of money is read as it was written, or refused. One with a thousands separator never reaches an invoice.
 
 ## Other rules
 - Each line is rounded once, over all the broadcasts, and half a centavo goes to the even one.
@@ -26,7 +27,9 @@ SPEC.md leaves these open. Each says what the program does until the owner decid
 - Every placement on the rate card has a line, even if it earned nothing.
 - In the sheets, a sponsor's or a broadcast's name matches whatever its case, but its accents count. A placement's name has to match the rate card exactly.
 - No invoice is made if a minute's audience is missing or repeated, or if one of the sponsor's records has an unknown broadcast or placement, or outlasts the audience figures. Another sponsor's rows only have to be well formed.
-- A number with a thousands separator is refused, and so is an unknown field in a JSON file. Extra columns in a sheet are ignored.
+- A rate, floor, cap or bonus with more than two digits after the point is refused with its field's name. That holds if they're zeros, if it's in quotes or has an exponent (`1.200e4`), and if it's the bonus for another result.
+- Without quotes, `12.000,00` and `1.200.000` aren't JSON, so the refusal gives their position in the file and not their field.
+- A count with a thousands separator is refused, and so is an unknown field in a JSON file. Extra columns in a sheet are ignored.
 - A sponsor with no appearances gets an invoice for its bonus or its floor, and the command warns of it.
-- A weight is 0 to 100, with up to four decimal places. A rate has up to two, as does a screen percent.
+- A weight is 0 to 100, with up to four decimal places. A screen percent has up to two. Both may end in more zeros, so `1.000` is 1.
 - Earnings over about R$ 92 quadrillion are refused, even if there's a cap.

@@ -39,6 +39,8 @@ Start from the files in example/:
 | audience.csv | Each broadcast's viewers in every minute, from minute 0. |
 | appearances.csv | A row for each time that a logo was seen. `start` and `end` are whole seconds from the start of that broadcast, as `1:02:03`, `62:03` or `3723`, so 0:10 to 0:20 is ten seconds. `screen_percent` is the logo's share of the screen, and `position` is `center`, `edge` or `corner`. |
 
+Write an amount of money with no thousands separator and at most two digits after the point, as `12000` or `12000.00`. `12.000` is refused.
+
 Files are UTF-8. A sheet can use commas, or semicolons with decimal commas. The appearances can cover all the sponsors: the command names those that it left out on standard error, so look there for a misspelling.
 
 ## The library
@@ -58,5 +60,6 @@ These hold for every invoice that `bill` returns:
 ## What's only tested
 - Looking up and multiplying a record's three weights, picking the result's bonus, and the counts of on-screen and glimpse seconds. Whole invoices are compared with a separate, slow model on generated matches.
 - That the refusal for too large an amount comes only when it should, and that nothing panics. Some indexes and sums are checked at run time.
+- That an amount of money is read as it was written, or refused. Generated amounts are tried in every field, with and without separators.
 - Reading the files, choosing the sponsor's rows, and printing the invoice.
 - Size: a script bills 1.44 million records, which takes about a second and 200 MB.

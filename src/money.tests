@@ -93,4 +93,13 @@ test "the refusal doesn't depend on which of json's readers a caller uses" {
   expect json.decode<Contract>(text) fails json.Error { path: "cap", .. }
   expect json.parse(text).root().decode<Contract>() fails json.Error { path: "cap", .. }
   expect json.try_decode<Contract>(text) is none
+
+  mended = text.replace(".", "")
+  expect json.decode<Contract>(mended).cap == 12_000
+  expect json.parse(mended).root().decode<Contract>().cap == 12_000
+  expect json.try_decode<Contract>(mended)?.cap == 12_000
+}
+
+test "an amount reads back from JSON" (amount: Brl) {
+  expect json.decode_strict<Brl>(json.encode(amount)) == amount
 }
