@@ -44,7 +44,27 @@ Write an amount of money with no thousands separator and at most two digits afte
 Files are UTF-8. A sheet can use commas, or semicolons with decimal commas. The appearances can cover all the sponsors: the command names those that it left out on standard error, so look there for a misspelling.
 
 ## The library
-`billing.bill(card, contract, broadcasts, match_result)`, in src/billing.stet, returns an `Invoice` or fails with a `Problem`. [example/demo.stet](example/demo.stet) shows a call. src/sheets.stet reads the two sheets, and src/report.stet writes an invoice. Only src/main.stet does any input or output.
+Add it from your own project's top folder, where DIR is the folder that has this README:
+
+    stet add DIR club/sponsor_invoice
+
+It does no input or output, so it needs no grants. This reads the four inputs from text, bills a match and writes the invoice:
+
+```stet
+import club/sponsor_invoice
+
+fn invoice_for_a_win(rates: Str, terms: Str, audience: Str, appearances: Str) -> Text {
+  card = sponsor_invoice.read_rate_card(rates)
+  contract = sponsor_invoice.read_contract(terms)
+  audiences = sponsor_invoice.read_audience(audience)
+  log = sponsor_invoice.read_appearances(appearances, contract.sponsor, audiences)
+  for name in log.other_sponsors { Log.line("left out the rows for {name}") }
+
+  sponsor_invoice.as_text(sponsor_invoice.bill(card, contract, log.broadcasts, :win))
+}
+```
+
+The readers and `bill` fail on a mistake in the data, and `"{e}"` says what it is. `as_json` writes the invoice as JSON. You can also build the inputs as values, as [example/demo.stet](example/demo.stet) does.
 
 ## What's proved
 These hold for every invoice that `bill` returns:

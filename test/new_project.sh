@@ -1,5 +1,5 @@
 #!/bin/sh
-# Adds the library to a new project, and calls it from there.
+# Adds the library to a new project by README.md's own steps, and calls it from there.
 set -eu
 
 library=$(cd "$(dirname "$0")/.." && pwd)
@@ -9,9 +9,30 @@ cd "$scratch"
 
 stet new accounts tool empty
 cd accounts
-stet add "$library" club/sponsor_invoice
+stet add "$library" "$(sed -n 's/^    stet add DIR //p' "$library/README.md")"
 
-cp "$library"/example/rates.json src/
+# Prints README.md's block in the given language.
+readme_block() { sed -n '/^```'"$1"'$/,/^```$/p' "$library/README.md" | sed '1d;$d'; }
+
+# Given the example match, README.md's code writes the invoice that README.md shows.
+cp "$library"/example/*.json "$library"/example/*.csv src/
+readme_block stet > src/main.stet
+cat >> src/main.stet <<'END'
+
+const example_rates: Str = embed "rates.json"
+const example_contract: Str = embed "contract.json"
+const example_audience: Str = embed "audience.csv"
+const example_appearances: Str = embed "appearances.csv"
+
+fn main() {
+  text = invoice_for_a_win(example_rates, example_contract, example_audience, example_appearances)
+  Console.print(text.trim_suffix("\n"))
+}
+END
+stet run > invoice
+readme_block text | diff - invoice
+
+# The inputs can be built as values too, and a caller can tell which field was refused.
 cat > src/one_record.tests <<'END'
 import club/sponsor_invoice { Appearance, Broadcast, Look }
 import json
