@@ -9,8 +9,9 @@ It joins each placement's brief interruptions, discards the appearances that are
 Then it adds the bonus for the result, and applies the contract's floor and cap. NOTES.md lists the decisions that the brief left open.
 
 ## The command
-`stet build` writes the program to tmp/main.
+Build it and run it from this folder:
 
+    stet build src/sponsor-invoice/main.stet -o tmp/main
     tmp/main --rates example/rates.json --contract example/contract.json \
       --audience example/audience.csv --appearances example/appearances.csv --result win
 
@@ -64,10 +65,10 @@ fn invoice_for_a_win(rates: Str, terms: Str, audience: Str, appearances: Str) ->
 }
 ```
 
-The readers and `bill` fail on a mistake in the data, and `"{e}"` says what it is. `as_json` writes the invoice as JSON. You can also build the inputs as values, as [example/demo.stet](example/demo.stet) does.
+The readers and `bill` fail on a mistake in the data, and `"{e}"` says what it is. `as_json` writes the invoice as JSON. You can also build the inputs as values, as [example/demo.stet](example/demo.stet) does. [sponsor_invoice.stet](sponsor_invoice.stet) has every type and function that a caller can import.
 
 ## What's proved
-These hold for every invoice that `bill` returns:
+The package's `bill` only calls the one in src/billing.stet, and these hold for every invoice that it returns:
 - Each second of a broadcast is billed at most once, at the most valuable placement that's on screen and isn't a glimpse. If there is such a placement, the second is billed.
 - No second is billed at a placement unless a record shows it then, and a broadcast's billed seconds never add up to more than the sponsor's time on screen.
 - An appearance that's under the minimum length after joining earns nothing.
@@ -82,4 +83,5 @@ These hold for every invoice that `bill` returns:
 - That the refusal for too large an amount comes only when it should, and that nothing panics. Some indexes and sums are checked at run time.
 - That an amount of money is read as it was written, or refused. Generated amounts are tried in every field, with and without separators.
 - Reading the files, choosing the sponsor's rows, and printing the invoice.
+- That a new project can add the library. A script follows the steps above.
 - Size: a script bills 1.44 million records, which takes about a second and 200 MB.

@@ -1,7 +1,12 @@
 #!/bin/sh
-# Runs the built program, $PROGRAM, on far more data than a match has: ten broadcasts of four hours,
-# with 20 placements that are logged in 1.44 million records. It runs in an empty folder.
+# Builds the command, and runs it on far more data than a match has: ten broadcasts of four hours,
+# with 20 placements that are logged in 1.44 million records.
 set -eu
+
+scratch=$(mktemp -d)
+trap 'rm -rf "$scratch"' EXIT
+stet build src/sponsor-invoice/main.stet -o "$scratch/sponsor-invoice"
+cd "$scratch"
 
 placements=$(awk 'BEGIN {
   for (p = 1; p <= 20; p++) printf "%s{\"name\": \"place%d\", \"rate\": %d}", (p > 1 ? "," : ""), p, p
@@ -24,7 +29,7 @@ awk 'BEGIN {
     print "feed" b ",Aurora,place" p "," s "," s + 1 ",2,center,0"
 }' > appearances.csv
 
-"$PROGRAM" --rates rates.json --contract contract.json --audience audience.csv \
+./sponsor-invoice --rates rates.json --contract contract.json --audience audience.csv \
   --appearances appearances.csv --result draw > invoice
 
 # Every other second goes to the dearest placement: 72,000 s, at R$ 20 a million for 50 million viewers.

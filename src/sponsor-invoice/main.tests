@@ -1,10 +1,10 @@
 // These tests run the real main on a simulated machine, which has the files in example/.
 import server/scenarios { CommandResult, read_file, run_command, start_command, write_file }
 
-const rates: Str = embed "../example/rates.json"
-const contract: Str = embed "../example/contract.json"
-const audience: Str = embed "../example/audience.csv"
-const appearances: Str = embed "../example/appearances.csv"
+const rates: Str = embed "../../example/rates.json"
+const contract: Str = embed "../../example/contract.json"
+const audience: Str = embed "../../example/audience.csv"
+const appearances: Str = embed "../../example/appearances.csv"
 
 const inputs = "--rates rates --contract contract --audience audience --appearances appearances"
 const left_out = "sponsor-invoice: left out the rows for \"Banco Ipê\"\n"

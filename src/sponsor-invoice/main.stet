@@ -1,13 +1,8 @@
 // The command that drives the library: it reads four files, and prints one invoice.
 import cli
 import io
-import json
+import sponsor_invoice { MatchResult }
 import system
-import ./billing
-import ./contracts { Contract, MatchResult }
-import ./rate_card { RateCard }
-import ./report
-import ./sheets
 
 // Prints a sponsor's invoice for its time on screen during one match.
 data Options {
@@ -30,14 +25,16 @@ fn load<T: Owned, E: Shown>(file: cli.File, parse: fn(Str) -> T fails E) -> T {
 }
 
 fn run(options: Options) {
-  card = load(options.rates, text => json.decode_strict<RateCard>(text))
-  contract = load(options.contract, text => json.decode_strict<Contract>(text))
-  audiences = load(options.audience, text => sheets.read_audience(text))
+  card = load(options.rates, text => sponsor_invoice.read_rate_card(text))
+  contract = load(options.contract, text => sponsor_invoice.read_contract(text))
+  audiences = load(options.audience, text => sponsor_invoice.read_audience(text))
   log = load(
     options.appearances,
-    text => sheets.read_appearances(text, contract.sponsor, audiences),
+    text => sponsor_invoice.read_appearances(text, contract.sponsor, audiences),
   )
-  invoice = billing.bill(card, contract, log.broadcasts, options.match_result) catch problem {
+  invoice = sponsor_invoice.bill(
+    card, contract, log.broadcasts, options.match_result,
+  ) catch problem {
     fail Failure.bad_input("{problem}")
   }
 
@@ -47,7 +44,12 @@ fn run(options: Options) {
     Log.line("sponsor-invoice: warning: no appearance is for {contract.sponsor}")
   }
 
-  output = if options.as_json { report.as_json(invoice) } else { report.as_text(invoice) }
+  output = if options.as_json {
+    sponsor_invoice.as_json(invoice)
+  } else {
+    sponsor_invoice.as_text(invoice)
+  }
+
   io.write_stdout(output) catch e {
     fail Failure.write_failed("the output is incomplete: {e.text()}")
   }

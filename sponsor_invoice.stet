@@ -1,0 +1,83 @@
+// Turns a football sponsor's seconds on screen into an invoice for one match. Read the four inputs
+// from text or build them as values, pass them to `bill`, and write the invoice that it returns.
+pub module
+
+import csv
+import json
+import ./src/billing
+import ./src/broadcasts
+import ./src/contracts
+import ./src/money
+import ./src/rate_card
+import ./src/report
+import ./src/sheets
+import ./src/tracks
+
+pub type Brl = money.Brl
+pub type Amount = money.Amount
+
+pub type RateCard = rate_card.RateCard
+pub type Placement = rate_card.Placement
+pub type Placements = rate_card.Placements
+pub type SizeBand = rate_card.SizeBand
+pub type SizeBands = rate_card.SizeBands
+pub type PositionWeights = rate_card.PositionWeights
+pub type ClutterWeights = rate_card.ClutterWeights
+pub type Weight = rate_card.Weight
+pub type CombinedWeight = rate_card.CombinedWeight
+pub type Percent = rate_card.Percent
+pub type Count = rate_card.Count
+pub type Name = rate_card.Name
+
+pub type Contract = contracts.Contract
+pub type Bonuses = contracts.Bonuses
+pub type MatchResult = contracts.MatchResult
+
+pub type Broadcast = broadcasts.Broadcast
+pub type Appearance = tracks.Appearance
+pub type Look = rate_card.Look
+pub type Position = rate_card.Position
+pub type SponsorLog = sheets.SponsorLog
+pub type SheetError = sheets.SheetError
+
+pub type Invoice = billing.Invoice
+pub type Line = billing.Line
+pub type Problem = billing.Problem
+
+// Reads a rate card from JSON.
+pub fn read_rate_card(text: Str) -> RateCard fails json.Error { json.decode_strict<RateCard>(text) }
+
+// Reads a contract from JSON.
+pub fn read_contract(text: Str) -> Contract fails json.Error { json.decode_strict<Contract>(text) }
+
+// Reads the audience figures from CSV, and returns their broadcasts, with no appearances yet.
+pub fn read_audience(sheet: Str) -> List<Broadcast>
+    fails SheetError | csv.ParseError | csv.RecordError {
+  sheets.read_audience(sheet)
+}
+
+// Reads the appearances from CSV, and adds the sponsor's to what `read_audience` returned. Show the
+// result's `other_sponsors` to the user, since a misspelling of this one would be among them.
+pub fn read_appearances(sheet: Str, sponsor: Str, take audiences: List<Broadcast>) -> SponsorLog
+    fails SheetError | csv.ParseError | csv.RecordError {
+  sheets.read_appearances(sheet, sponsor, audiences)
+}
+
+// Bills one match. Each broadcast has only this sponsor's appearances, in any order.
+pub fn bill(
+  card: RateCard,
+  contract: Contract,
+  broadcasts: [Broadcast],
+  match_result: MatchResult,
+) -> Invoice fails Problem {
+  billing.bill(card, contract, broadcasts, match_result)
+}
+
+// Writes an invoice as a table.
+pub fn as_text(invoice: Invoice) -> Text { report.as_text(invoice) }
+
+// Writes an invoice as one line of JSON.
+pub fn as_json(invoice: Invoice) -> Text { report.as_json(invoice) }
+
+// Writes an amount as the table does, such as R$ 2.000,00.
+pub fn reais(amount: Brl) -> Text { money.reais(amount) }
