@@ -1,13 +1,7 @@
 # Notes
 
 ## Open questions
-SPEC.md leaves these open. Each says what the program does until the owner decides.
-
-1. **Are the seconds of a joined interruption billed?** No. They count toward the minimum length, but the logo wasn't on screen, so the sponsor doesn't pay for them.
-2. **Does joining cross placements?** No. A glimpse of the shirt followed by a glimpse of a board is two glimpses. Nor does it cross broadcasts.
-3. **Where does clutter come from?** Staff count the competing logos in each record. It isn't worked out from other sponsors' records, since a shot also has logos that nobody logs.
-4. **Do the floor and the cap cover the bonus, and are they for a match or a season?** They apply to one match, to the exposure of all its broadcasts plus the bonus.
-5. **What is a result bonus?** A fixed amount for a win, a draw or a loss, added once for the match, even if the sponsor was never seen.
+None.
 
 ## Rules that must always hold
 1. A sponsor pays at most once for each second of each broadcast, at its most valuable visible placement.
@@ -19,6 +13,11 @@ SPEC.md leaves these open. Each says what the program does until the owner decid
 7. An amount of money is read as it was written, or refused. One with a thousands separator never reaches an invoice.
 
 ## Other rules
+- The seconds of a joined interruption count toward the minimum length, but aren't billed.
+- Joining never crosses placements or broadcasts. A glimpse of the shirt followed by a glimpse of a board is two glimpses.
+- Clutter is the count of competing logos that staff give in each record. It isn't worked out from other sponsors' records.
+- The floor and the cap are for one match, and apply to the exposure of all its broadcasts plus the bonus.
+- A result bonus is a fixed amount for a win, a draw or a loss. It's added once for the match, even if the sponsor was never seen.
 - Each line is rounded once, over all the broadcasts, and half a centavo goes to the even one.
 - If two placements are worth the same in a second, the one that the rate card lists first is billed.
 - Where records of one placement overlap, the highest weight counts, so a repeated record changes nothing.

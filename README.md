@@ -6,7 +6,7 @@ It joins each placement's brief interruptions, discards the appearances that are
 
     rate × size weight × position weight × clutter weight × viewers in that minute ÷ 1,000,000
 
-Then it adds the bonus for the result, and applies the contract's floor and cap. NOTES.md lists the decisions that the brief left open.
+Then it adds the bonus for the result, and applies the contract's floor and cap. NOTES.md has the rules that the brief doesn't give.
 
 ## The command
 Build it and run it from this folder:
