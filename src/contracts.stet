@@ -18,6 +18,10 @@ pub data Contract {
 pub Contract is Json
 
 pub fn Contract.bonus(self, match_result: MatchResult) -> Amount {
+  claim if match_result == :win { result == @bonuses.win }
+  claim if match_result == :draw { result == @bonuses.draw }
+  claim if match_result == :loss { result == @bonuses.loss }
+
   match match_result {
     :win => @bonuses.win
     :draw => @bonuses.draw

@@ -56,7 +56,33 @@ fn rises_from_zero(bands: [SizeBand]) -> Bool {
     and every i in 1..bands.size { bands[i - 1].from_percent < bands[i].from_percent }
 }
 
+// Says that the percent is at least the band's own, and under that of every later band.
+spec fn is_in_band(bands: [SizeBand], at: Int, screen_percent: Percent) -> Bool {
+  bands[at].from_percent <= screen_percent
+    and every later in at + 1..bands.size { screen_percent < bands[later].from_percent }
+}
+
+// Says that `weight` is the exact product of the card's three weights for the look. Each of those
+// is in ten-thousandths, so their product is in the trillionths of a CombinedWeight.
+spec fn is_weight_of(weight: Int, card: RateCard, look: Look) -> Bool {
+  by_position = match look.position {
+    :center => card.position_weights.center
+    :edge => card.position_weights.edge
+    :corner => card.position_weights.corner
+  }
+
+  clutter = card.clutter_weights
+  by_clutter = clutter.get(look.competing_logos) else clutter[clutter.size - 1]
+  any at, band in card.size_bands {
+    is_in_band(card.size_bands, at, look.screen_percent)
+      and weight == band.weight.units * by_position.units * by_clutter.units
+  }
+}
+
 pub fn RateCard.weigh(self, look: Look) -> CombinedWeight {
+  claim is_weight_of(result, self, look)
+  claim never panics
+
   @size_weight(look.screen_percent).units * @position_weight(look.position).units
     * @clutter_weight(look.competing_logos).units
 }

@@ -22,6 +22,20 @@ test "the weights for size, position and clutter are multiplied" {
     == full_weight * 12 / 10
 }
 
+test "the product of the smallest weights isn't lost, and that of the largest fits" {
+  (weight, product) =
+    each((Weight(0), 0), (Weight(0.0001), 1), (Weight(100), full_weight * 1_000_000))
+  uniform = RateCard {
+    ..card(),
+    size_bands: [SizeBand { from_percent: 0, weight }],
+    position_weights: PositionWeights { center: weight, edge: weight, corner: weight },
+    clutter_weights: [weight],
+  }
+
+  expect uniform.weigh(Look { screen_percent: 100, position: :corner, competing_logos: 9 })
+    == product
+}
+
 test "a card that could be read in two ways, or has no weight for some logo, is refused" {
   (good, bad, message) = each(
     (`"board"`, `"shirt"`, `"placements": can't repeat a name`),
