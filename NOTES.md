@@ -11,6 +11,7 @@ None.
 5. The fee is never under the contract's floor or over its cap.
 6. The invoice adds up to the centavo: its placements, its bonus and its adjustment make the fee.
 7. An amount of money is read as it was written, or refused. One with a thousands separator never reaches an invoice.
+8. A line's glimpse, outranked and billed seconds add up to its seconds on screen, and none is negative.
 
 ## Other rules
 - The seconds of a joined interruption count toward the minimum length, but aren't billed.
@@ -24,6 +25,7 @@ None.
 - Records of one placement are joined even if their size, position or clutter differs. Each second keeps its own weight.
 - An appearance's length includes the seconds in which another placement outranks it. A glimpse outranks nothing.
 - Every placement on the rate card has a line, even if it earned nothing.
+- A caller can't make a Line whose seconds don't add up. Reading one from JSON is refused, and building one panics.
 - In the sheets, a sponsor's or a broadcast's name matches whatever its case, but its accents count. A placement's name has to match the rate card exactly.
 - No invoice is made if a minute's audience is missing or repeated, or if one of the sponsor's records has an unknown broadcast or placement, or outlasts the audience figures. Another sponsor's rows only have to be well formed.
 - A rate, floor, cap or bonus with more than two digits after the point is refused with its field's name. That holds if they're zeros, if it's in quotes or has an exponent (`1.200e4`), and if it's the bonus for another result.

@@ -10,13 +10,23 @@ import ./rate_card { Placement, RateCard, full_weight }
 import ./timecode { Timecode }
 import ./tracks { Appearance }
 
-// The seconds on screen that are neither glimpses nor billed went to a more valuable placement.
 pub data Line {
   placement: Text,
   on_screen_seconds: Int,
   glimpse_seconds: Int,
   billed_seconds: Int,
   amount: Amount,
+}
+  where glimpse_seconds >= 0
+      and billed_seconds >= 0
+      and glimpse_seconds + billed_seconds <= on_screen_seconds, "its seconds don't add up"
+
+// The seconds on screen that are neither glimpses nor billed went to a more valuable placement.
+pub fn Line.outranked_seconds(self) -> Int {
+  claim result >= 0 and @glimpse_seconds + result + @billed_seconds == @on_screen_seconds
+  claim never panics
+
+  @on_screen_seconds - @glimpse_seconds - @billed_seconds
 }
 
 // `lines` has one for each placement on the rate card, and `exposure` is their total. `adjustment`
@@ -79,6 +89,11 @@ pub fn bill(
   }
 
   claim if succeeds { are_priced(result.lines, card, meter_all(card, broadcasts)) }
+  claim if succeeds { are_counted(result.lines, meter_all(card, broadcasts)) }
+  claim if succeeds {
+    result.sponsor == contract.sponsor and result.match_result == match_result
+  }
+
   claim if succeeds { result.bonus == contract.bonus(match_result) }
   claim if succeeds and result.adjustment > 0 { result.fee == contract.floor }
   claim if succeeds and result.adjustment < 0 { result.fee == contract.cap }
@@ -111,6 +126,17 @@ spec fn are_priced(lines: [Line], card: RateCard, usages: [List<Usage>]) -> Bool
   lines.size == card.placements.size and every at, line in lines {
     is_priced(line, card.placements[at], usages.map(row => row[at]))
   }
+}
+
+// Says that the line has the placement's seconds on screen and its glimpses, from all the
+// broadcasts.
+spec fn is_counted(line: Line, usages: [Usage]) -> Bool {
+  line.on_screen_seconds == usages.sum(usage => usage.on_screen_seconds)
+    and line.glimpse_seconds == usages.sum(usage => usage.glimpse_seconds)
+}
+
+spec fn are_counted(lines: [Line], usages: [List<Usage>]) -> Bool {
+  every at, line in lines { is_counted(line, usages.map(row => row[at])) }
 }
 
 fn find_problem(card: RateCard, broadcasts: [Broadcast]) -> Problem? {
@@ -152,12 +178,16 @@ fn invoice_for(
   match_result: MatchResult,
 ) -> Invoice? {
   proved require every row in usages { row.size == card.placements.size }
+  proved require every row in usages {
+    every usage in row { usage.is_within_screen_time() }
+  }
 
   var lines = List<Line>(), exposure: Amount = 0
   for at, placement in card.placements {
     invariant lines.sum(line => line.amount.units) == exposure.units
     invariant lines.size == at and every done, line in lines {
       is_priced(line, card.placements[done], usages.map(row => row[done]))
+        and is_counted(line, usages.map(row => row[done]))
     }
 
     line = try line_for(placement, usages.map(row => row[at]))
@@ -182,7 +212,10 @@ fn invoice_for(
 // Everything before this is exact, and a line is rounded once, so that no second is lost to
 // rounding.
 fn line_for(placement: Placement, usages: [Usage]) -> Line? {
-  claim if result is some(line) { is_priced(line, placement, usages) }
+  proved require every usage in usages { usage.is_within_screen_time() }
+  claim if result is some(line) {
+    is_priced(line, placement, usages) and is_counted(line, usages)
+  }
 
   var weighted_audience = big.Integer.from_int(0)
   for at, usage in usages {
@@ -194,6 +227,12 @@ fn line_for(placement: Placement, usages: [Usage]) -> Line? {
   centavos = weighted_audience.mul_int(placement.rate.units)
       .div_rounded(big.Integer.from_int(weighted_audience_per_rate), :half_even)
     else never
+
+  // So the Line's `where` is met, and isn't just checked.
+  prove usages.sum(usage => usage.glimpse_seconds) >= 0
+    and usages.sum(usage => usage.billed_seconds) >= 0
+  prove usages.sum(usage => usage.glimpse_seconds) + usages.sum(usage => usage.billed_seconds)
+    <= usages.sum(usage => usage.on_screen_seconds)
   Line {
     placement: placement.name,
     on_screen_seconds: usages.sum(usage => usage.on_screen_seconds),

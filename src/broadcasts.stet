@@ -2,7 +2,7 @@
 import big
 import ./charges { Charge, is_best_charge, most_valuable }
 import ./glimpses { is_long_enough }
-import ./rate_card { Count, RateCard }
+import ./rate_card { CombinedWeight, Count, RateCard }
 import ./tracks { Appearance, Track, is_best_weight, shows }
 
 // `audience` has the viewers in each minute, from minute 0, and so sets the broadcast's length.
@@ -22,6 +22,14 @@ pub spec fn Broadcast.seconds_on_screen(self) -> Int {
   range_list(0, @audience.size * 60).count(second => @is_on_screen(second))
 }
 
+spec fn Broadcast.is_showing(self, placement: Str, second: Int) -> Bool {
+  any appearance in @appearances { shows(appearance, placement, second) }
+}
+
+pub spec fn Broadcast.seconds_showing(self, placement: Str) -> Int {
+  range_list(0, @audience.size * 60).count(second => @is_showing(placement, second))
+}
+
 // Each placement's track before and after its glimpses are discarded, and each second's charge.
 pub data Timeline { seen: List<Track>, kept: List<Track>, charges: List<Charge?> }
 
@@ -32,6 +40,23 @@ pub data Usage {
   glimpse_seconds: Int,
   billed_seconds: Int,
   weighted_audience: big.Integer,
+}
+
+// Says that no more seconds are glimpses or billed than were on screen.
+pub spec fn Usage.is_within_screen_time(self) -> Bool {
+  @glimpse_seconds >= 0
+    and @billed_seconds >= 0
+    and @glimpse_seconds + @billed_seconds <= @on_screen_seconds
+}
+
+// Says that the logo is on screen, in an appearance that's still too short after joining.
+spec fn is_glimpse(card: RateCard, track: [CombinedWeight?], second: Int) -> Bool {
+  track[second] is not none
+    and not is_long_enough(track, card.max_gap_seconds, card.min_length_seconds, second)
+}
+
+pub spec fn seconds_glimpsed(card: RateCard, track: [CombinedWeight?]) -> Int {
+  range_list(0, track.size).count(second => is_glimpse(card, track, second))
 }
 
 pub fn timeline(card: RateCard, broadcast: Broadcast) -> Timeline {
@@ -87,8 +112,12 @@ pub spec fn audience_charged(charges: [Charge?], audience: [Count], placement: I
   })
 }
 
+spec fn seconds_in(track: [CombinedWeight?]) -> Int { track.count(weight => weight is not none) }
+
 fn Timeline.usage(self, audience: [Count], placement: Size) -> Usage {
   require @charges.size == audience.size * 60
+  claim result.on_screen_seconds == seconds_in(@seen[placement])
+  claim result.glimpse_seconds == seconds_in(@seen[placement]) - seconds_in(@kept[placement])
   claim result.billed_seconds == @charges.count(charge => charge?.placement == placement)
   claim result.weighted_audience.value() == audience_charged(@charges, audience, placement)
 
@@ -123,15 +152,75 @@ pub fn meter(card: RateCard, broadcast: Broadcast) -> List<Usage> {
         == audience_charged(charged, broadcast.audience, placement)
   }
 
+  claim every at, usage in result {
+    usage.on_screen_seconds == broadcast.seconds_showing(card.placements[at].name)
+      and usage.glimpse_seconds == seconds_glimpsed(card, timeline(card, broadcast).seen[at])
+  }
+
+  claim every usage in result { usage.is_within_screen_time() }
+
   // Overlapping placements never add up to more time than the sponsor was on screen.
   claim result.sum(usage => usage.billed_seconds) <= broadcast.seconds_on_screen()
 
   seconds = timeline(card, broadcast)
   usages =
     List.filled_by(card.placements.size, placement => seconds.usage(broadcast.audience, placement))
+  prove every at, placement in card.placements {
+    seconds_in(seconds.seen[at]) == broadcast.seconds_showing(placement.name)
+      and seconds_in(seconds.seen[at]) - seconds_in(seconds.kept[at])
+        == seconds_glimpsed(card, seconds.seen[at])
+      and seconds.charges.count(charge => charge?.placement == at) <= seconds_in(seconds.kept[at])
+  } by {
+    seen_when_shown(card, broadcast, placement.name, seconds.seen[at])
+    glimpsed_unless_kept(card, seconds.seen[at], seconds.kept[at])
+    charged_when_kept(seconds.charges, at, seconds.kept[at])
+  }
+
   proof billed_once(usages, seconds.charges)
   proof charged_on_screen(broadcast, seconds.charges, usages.size)
   usages
+}
+
+proof fn seen_when_shown(
+  card: RateCard,
+  broadcast: Broadcast,
+  placement: Str,
+  seen: [CombinedWeight?],
+) {
+  require seen.size == broadcast.audience.size * 60
+  require every second, weight in seen {
+    is_best_weight(weight, card, broadcast.appearances, placement, second)
+  }
+
+  claim seconds_in(seen) == broadcast.seconds_showing(placement)
+
+  prove every done in 0..=seen.size {
+    seconds_in(seen[..done])
+      == range_list(0, done).count(second => broadcast.is_showing(placement, second))
+  }
+}
+
+proof fn glimpsed_unless_kept(card: RateCard, seen: [CombinedWeight?], kept: [CombinedWeight?]) {
+  require kept.size == seen.size
+  require every second, weight in seen {
+    kept[second] == if is_glimpse(card, seen, second) { none } else { weight }
+  }
+
+  claim seconds_in(seen) - seconds_in(kept) == seconds_glimpsed(card, seen)
+
+  prove every done in 0..=seen.size {
+    seconds_in(seen[..done]) - seconds_in(kept[..done])
+      == range_list(0, done).count(second => is_glimpse(card, seen, second))
+  }
+}
+
+proof fn charged_when_kept(charges: [Charge?], placement: Int, kept: [CombinedWeight?]) {
+  require kept.size == charges.size
+  require every second, charge in charges {
+    if charge?.placement == placement { kept[second] is not none }
+  }
+
+  claim charges.count(charge => charge?.placement == placement) <= seconds_in(kept)
 }
 
 // Each charge is counted by one placement only.

@@ -2,7 +2,7 @@
 import json
 import printf
 import unicode
-import ./billing { Invoice }
+import ./billing { Invoice, Line }
 import ./money { Brl, reais }
 
 pub fn as_json(invoice: Invoice) -> Text { "{json.encode(invoice)}\n" }
@@ -11,17 +11,7 @@ pub fn as_text(invoice: Invoice) -> Text {
   var rows: List<List<Text>> = [
     ["Placement", "On screen", "Glimpses", "Outranked", "Billed", "Amount"],
   ]
-  for line in invoice.lines {
-    outranked_seconds = line.on_screen_seconds - line.glimpse_seconds - line.billed_seconds
-    rows.push([
-      line.placement,
-      "{line.on_screen_seconds} s",
-      "{line.glimpse_seconds} s",
-      "{outranked_seconds} s",
-      "{line.billed_seconds} s",
-      reais(line.amount),
-    ])
-  }
+  for line in invoice.lines { rows.push(line_row(line)) }
 
   rows.push([])
   rows.push(total_row("Exposure", invoice.exposure))
@@ -35,6 +25,20 @@ pub fn as_text(invoice: Invoice) -> Text {
 
   columns = unicode.format_table(rows, [:left, :right, :right, :right, :right, :right])
   "Exposure invoice for {printf.replace_control_chars(invoice.sponsor)}\n\n{columns}"
+}
+
+fn line_row(line: Line) -> List<Text> {
+  spec outranked = line.on_screen_seconds - line.glimpse_seconds - line.billed_seconds
+  claim outranked >= 0 and result[3] == signed_decimal(outranked) + " s"
+
+  [
+    line.placement,
+    "{line.on_screen_seconds} s",
+    "{line.glimpse_seconds} s",
+    "{line.outranked_seconds()} s",
+    "{line.billed_seconds} s",
+    reais(line.amount),
+  ]
 }
 
 fn total_row(label: Str, amount: Brl) -> List<Text> { [label, "", "", "", "", reais(amount)] }

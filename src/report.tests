@@ -1,5 +1,3 @@
-import ./billing { Line }
-
 fn invoice(adjustment: Brl) -> Invoice {
   Invoice {
     sponsor: "Aurora",
@@ -39,4 +37,36 @@ test "an adjustment says which limit caused it" {
     == ["Raised", "to", "the", "floor", "R$", "10,00"]
   expect as_text(invoice(-10)).lines()[7].words().list()
     == ["Cut", "to", "the", "cap", "-R$", "10,00"]
+}
+
+// The Line is any that a caller could build.
+test "a line's printed seconds add up, and none is negative" (line: Line) {
+  named = Invoice { ..invoice(0), lines: [Line { ..line, placement: "shirt" }] }
+  words = as_text(named).lines()[3].words().list()
+  ["shirt", on_screen, "s", glimpses, "s", outranked, "s", billed, "s", ..] = words else {
+    panic("a row has these cells")
+  }
+
+  expect on_screen.to_int() == line.on_screen_seconds
+  expect glimpses.to_int() == line.glimpse_seconds
+  expect billed.to_int() == line.billed_seconds
+  expect outranked.to_int() is some(rest)
+    and rest >= 0
+    and line.glimpse_seconds + rest + line.billed_seconds == line.on_screen_seconds
+}
+
+test "an invoice reads back from its JSON, unless a line's seconds don't add up" {
+  written = as_json(invoice(0))
+  expect json.decode_strict<Invoice>(written) == invoice(0)
+
+  (good, bad) = each(
+    (`"billed_seconds":90`, `"billed_seconds":99`),
+    (`"billed_seconds":90`, `"billed_seconds":9223372036854775807`),
+    (`"billed_seconds":90`, `"billed_seconds":-1`),
+    (`"glimpse_seconds":2`, `"glimpse_seconds":-1`),
+  )
+  expect json.decode_strict<Invoice>(written.replace(good, bad)) fails json.Error {
+    path: "lines[0]",
+    ..,
+  }
 }
