@@ -78,7 +78,13 @@ pub fn bill(
   match_result: MatchResult,
 ) -> Invoice fails Problem {
   claim if succeeds { is_billable(card, broadcasts) }
-  claim if is_billable(card, broadcasts) { succeeds or fails :too_large }
+  claim if is_billable(card, broadcasts) {
+    earned = prices_in_centavos(card, meter_all(card, broadcasts)).sum()
+      + contract.bonus(match_result).units
+    if earned <= Int.max_value() { succeeds } else { fails :too_large }
+  }
+
+  claim if fails :too_large { is_billable(card, broadcasts) }
   claim if succeeds {
     result.fee >= contract.floor and if contract.cap is some(cap) { result.fee <= cap }
   }
@@ -120,6 +126,19 @@ spec fn is_priced(line: Line, placement: Placement, usages: [Usage]) -> Bool {
   line.placement == placement.name
     and line.billed_seconds == usages.sum(usage => usage.billed_seconds)
     and big.is_rounded_quotient(line.amount.units, exact, 1_000_000 * 1_000_000_000_000, :half_even)
+}
+
+// The exact price of the placement's billed seconds to the nearest centavo, however large it is.
+spec fn price_in_centavos(placement: Placement, usages: [Usage]) -> Int {
+  exact = placement.rate.units * usages.sum(usage => usage.weighted_audience.value())
+  centavo = 1_000_000 * 1_000_000_000_000
+  (whole, rest) = (exact / centavo, exact % centavo)
+  if 2 * rest > centavo or (2 * rest == centavo and whole % 2 == 1) { whole + 1 } else { whole }
+}
+
+spec fn prices_in_centavos(card: RateCard, usages: [List<Usage>]) -> [Int] {
+  range_list(0, card.placements.size)
+    .map(at => price_in_centavos(card.placements[at], usages.map(row => row[at])))
 }
 
 spec fn are_priced(lines: [Line], card: RateCard, usages: [List<Usage>]) -> Bool {
@@ -179,17 +198,26 @@ fn invoice_for(
 ) -> Invoice? {
   proved require every row in usages { row.size == card.placements.size }
   proved require every row in usages {
-    every usage in row { usage.is_within_screen_time() }
+    every usage in row {
+      usage.is_within_screen_time() and usage.weighted_audience.value() >= 0
+    }
   }
+
+  spec prices = prices_in_centavos(card, usages)
+  claim (result is none) == (prices.sum() + contract.bonus(match_result).units > Int.max_value())
+
+  prove every price in prices { price >= 0 }
 
   var lines = List<Line>(), exposure: Amount = 0
   for at, placement in card.placements {
     invariant lines.sum(line => line.amount.units) == exposure.units
+    invariant exposure.units == prices[..at].sum()
     invariant lines.size == at and every done, line in lines {
       is_priced(line, card.placements[done], usages.map(row => row[done]))
         and is_counted(line, usages.map(row => row[done]))
     }
 
+    prove prices[..at].sum() + prices[at] <= prices.sum()
     line = try line_for(placement, usages.map(row => row[at]))
     exposure = try Brl.checked_add(exposure, line.amount)
     lines.push(line)
@@ -212,7 +240,12 @@ fn invoice_for(
 // Everything before this is exact, and a line is rounded once, so that no second is lost to
 // rounding.
 fn line_for(placement: Placement, usages: [Usage]) -> Line? {
-  proved require every usage in usages { usage.is_within_screen_time() }
+  proved require every usage in usages {
+    usage.is_within_screen_time() and usage.weighted_audience.value() >= 0
+  }
+
+  claim (result is none) == (price_in_centavos(placement, usages) > Int.max_value())
+  claim if result is some(line) { line.amount.units == price_in_centavos(placement, usages) }
   claim if result is some(line) {
     is_priced(line, placement, usages) and is_counted(line, usages)
   }

@@ -84,3 +84,33 @@ test "an amount that's too large is refused" {
   generous = Contract { sponsor: "Aurora", bonuses: Bonuses { win: Brl.units(Int.max_value()) } }
   expect bill(card(), generous, [tv], :win) fails :too_large
 }
+
+// Each placement gets one second before a million viewers, and so earns its rate.
+fn fee_near_the_limit(shirt_rate: Int, board_rate: Int, contract: Contract) -> Amount {
+  rates = RateCard {
+    ..card(),
+    min_length_seconds: 1,
+    placements: [
+      Placement { name: "shirt", rate: Brl.units(shirt_rate) },
+      Placement { name: "board", rate: Brl.units(board_rate) },
+    ],
+  }
+
+  bill(rates, contract, [broadcast("TV", 1_000_000, [shirt(0, 1), board(1, 2)])], :win).fee
+}
+
+test "the largest amount is billed, and a centavo more is refused even under a cap" {
+  most = Int.max_value()
+  expect fee_near_the_limit(most, 0, no_limits()).units == most
+  expect fee_near_the_limit(most - 1, 1, no_limits()).units == most
+  expect fee_near_the_limit(most, 1, no_limits()) fails :too_large
+
+  capped = Contract { sponsor: "Aurora", cap: 500, bonuses: Bonuses { win: 0.01 } }
+  expect fee_near_the_limit(most - 1, 0, capped) == 500
+  expect fee_near_the_limit(most, 0, capped) fails :too_large
+}
+
+test "a refusal says why" {
+  expect "{Problem.too_large}" == "the amount earned is too large to invoice"
+  expect "{Problem.repeated_broadcast("TV")}" == "the broadcast TV is given twice"
+}

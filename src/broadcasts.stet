@@ -158,6 +158,7 @@ pub fn meter(card: RateCard, broadcast: Broadcast) -> List<Usage> {
   }
 
   claim every usage in result { usage.is_within_screen_time() }
+  claim every usage in result { usage.weighted_audience.value() >= 0 }
 
   // Overlapping placements never add up to more time than the sponsor was on screen.
   claim result.sum(usage => usage.billed_seconds) <= broadcast.seconds_on_screen()
