@@ -1,12 +1,13 @@
 // The library's entry point: `bill` turns a sponsor's appearances in one match into an invoice.
-part splitting
+part ordinary, splitting
 
 import big
 import json { Json }
-import ./broadcasts { Broadcast, Usage, meter }
+import ./broadcasts { Broadcast, Usage, audience_charged, meter, timeline }
+import ./charges { Charge }
 import ./contracts { Contract, MatchResult }
 import ./money { Amount, Brl }
-import ./rate_card { Placement, RateCard, full_weight }
+import ./rate_card { Count, Look, Placement, RateCard, full_weight }
 import ./timecode { Timecode }
 import ./tracks { Appearance }
 

@@ -1,0 +1,116 @@
+// The proof that a match of any realistic size gets its invoice. It goes by the inputs alone, so it
+// holds `bill` to that whatever the rule for `too_large` says.
+part of billing
+
+// At most 100 placements at up to R$ 10,000, on which no logo weighs more than 1,000.
+spec fn is_ordinary_card(card: RateCard) -> Bool {
+  card.placements.size <= 100
+    and (every placement in card.placements { placement.rate <= 10_000 })
+    and (every band in card.size_bands { band.weight <= 10 })
+    and card.position_weights.center <= 10
+    and card.position_weights.edge <= 10
+    and card.position_weights.corner <= 10
+    and every weight in card.clutter_weights { weight <= 10 }
+}
+
+// At most six hours, before at most 200 million viewers.
+spec fn is_ordinary_broadcast(broadcast: Broadcast) -> Bool {
+  broadcast.audience.size <= 360 and every viewers in broadcast.audience { viewers <= 200_000_000 }
+}
+
+pub proof fn an_ordinary_match_is_billed(
+  card: RateCard,
+  contract: Contract,
+  broadcasts: [Broadcast],
+  match_result: MatchResult,
+) {
+  require is_billable(card, broadcasts), is_ordinary_card(card)
+  require broadcasts.size <= 20, every broadcast in broadcasts { is_ordinary_broadcast(broadcast) }
+  require contract.bonus(match_result) <= 1_000_000_000
+  claim bill(card, contract, broadcasts, match_result) succeeds
+
+  if meter_all(card, broadcasts) returns usages {
+    prove every at, broadcast in broadcasts {
+      every usage in usages[at] { usage.weighted_audience.value() <= most_per_broadcast() }
+    } by {
+      ordinary_usage(card, broadcast)
+    }
+
+    ordinary_prices(card, usages)
+  }
+}
+
+const heaviest_weight = 1000 * full_weight
+
+spec fn most_per_second() -> Int { 200_000_000 * heaviest_weight }
+spec fn most_per_broadcast() -> Int { 360 * 60 * most_per_second() }
+
+proof fn ordinary_weight(card: RateCard, look: Look) {
+  require is_ordinary_card(card)
+  claim card.weigh(look) <= heaviest_weight
+}
+
+proof fn ordinary_usage(card: RateCard, broadcast: Broadcast) {
+  require is_ordinary_card(card), is_ordinary_broadcast(broadcast)
+  require broadcast.has_audience_throughout()
+  claim if meter(card, broadcast) returns usages {
+    every usage in usages { usage.weighted_audience.value() <= most_per_broadcast() }
+  }
+
+  prove every appearance in broadcast.appearances {
+    card.weigh(appearance.look) <= heaviest_weight
+  } by {
+    ordinary_weight(card, appearance.look)
+  }
+
+  if timeline(card, broadcast) returns seconds {
+    prove every at in 0..card.placements.size {
+      audience_charged(seconds.charges, broadcast.audience, at) <= most_per_broadcast()
+    } by {
+      ordinary_charges(seconds.charges, broadcast.audience, at)
+    }
+  }
+}
+
+proof fn ordinary_charges(charges: [Charge?], audience: [Count], placement: Int) {
+  require every charge in charges {
+    if charge is some(paid) { paid.weight <= heaviest_weight }
+  }
+
+  require every viewers in audience { viewers <= 200_000_000 }
+  claim audience_charged(charges, audience, placement) <= charges.size * most_per_second()
+
+  if charges.size > 0 {
+    last = charges.size - 1
+    ordinary_charges(charges[..last], audience, placement)
+    viewers = audience.get(last / 60) else 0
+    prove if charges[last] is some(paid) { paid.weight * viewers <= most_per_second() }
+    prove audience_charged(charges, audience, placement)
+      <= audience_charged(charges[..last], audience, placement) + most_per_second()
+  }
+}
+
+proof fn ordinary_prices(card: RateCard, usages: [List<Usage>]) {
+  require is_ordinary_card(card), usages.size <= 20
+  require every row in usages {
+    row.size == card.placements.size
+      and every usage in row { 0 <= usage.weighted_audience.value() <= most_per_broadcast() }
+  }
+
+  claim prices_in_centavos(card, usages).sum() <= 100 * 90_000_000_000_000_000
+
+  prices = prices_in_centavos(card, usages)
+  prove every at, price in prices { 0 <= price <= 90_000_000_000_000_000 } by {
+    ordinary_price(card.placements[at], usages.map(row => row[at]))
+  }
+
+  sum_bounds(prices, price => price, 0, 90_000_000_000_000_000)
+}
+
+proof fn ordinary_price(placement: Placement, usages: [Usage]) {
+  require placement.rate <= 10_000, usages.size <= 20
+  require every usage in usages { 0 <= usage.weighted_audience.value() <= most_per_broadcast() }
+  claim 0 <= price_in_centavos(placement, usages) <= 90_000_000_000_000_000
+
+  sum_bounds(usages, usage => usage.weighted_audience.value(), 0, most_per_broadcast())
+}
