@@ -2,6 +2,9 @@
 // from text or build them as values, pass them to `bill`, and write the invoice that it returns.
 pub module
 
+// No input may cause a panic, so each index and sum in the library has to be proved safe.
+must only panic explicitly
+
 import csv
 import json
 import ./src/billing

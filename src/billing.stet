@@ -86,6 +86,11 @@ pub fn bill(
   }
 
   claim if fails :too_large { is_billable(card, broadcasts) }
+  claim if is_billable(card, broadcasts)
+      and is_ordinary(card, broadcasts, contract.bonus(match_result)) {
+    succeeds
+  }
+
   claim if succeeds {
     result.fee >= contract.floor and if contract.cap is some(cap) { result.fee <= cap }
   }
@@ -104,8 +109,10 @@ pub fn bill(
   claim if succeeds { result.bonus == contract.bonus(match_result) }
   claim if succeeds and result.adjustment > 0 { result.fee == contract.floor }
   claim if succeeds and result.adjustment < 0 { result.fee == contract.cap }
+  claim terminates
 
   if find_problem(card, broadcasts) is some(problem) { fail problem }
+  proof an_ordinary_match_fits(card, broadcasts, contract.bonus(match_result))
   invoice_for(card, contract, meter_all(card, broadcasts), match_result) else fail Problem.too_large
 }
 
@@ -262,16 +269,27 @@ fn line_for(placement: Placement, usages: [Usage]) -> Line? {
       .div_rounded(big.Integer.from_int(weighted_audience_per_rate), :half_even)
     else never
 
-  // So the Line's `where` is met, and isn't just checked.
   prove usages.sum(usage => usage.glimpse_seconds) >= 0
     and usages.sum(usage => usage.billed_seconds) >= 0
   prove usages.sum(usage => usage.glimpse_seconds) + usages.sum(usage => usage.billed_seconds)
     <= usages.sum(usage => usage.on_screen_seconds)
   Line {
     placement: placement.name,
-    on_screen_seconds: usages.sum(usage => usage.on_screen_seconds),
-    glimpse_seconds: usages.sum(usage => usage.glimpse_seconds),
-    billed_seconds: usages.sum(usage => usage.billed_seconds),
+    on_screen_seconds: total_seconds(usages, usage => usage.on_screen_seconds),
+    glimpse_seconds: total_seconds(usages, usage => usage.glimpse_seconds),
+    billed_seconds: total_seconds(usages, usage => usage.billed_seconds),
     amount: Brl.units(try centavos.to_int()),
   }
+}
+
+fn total_seconds(usages: [Usage], seconds_of: pure fn(Usage) -> Int) -> Int {
+  claim result == usages.sum(seconds_of)
+
+  var total = 0
+  for usage in usages {
+    total = total.checked_add(seconds_of(usage))
+      else panic("the seconds fit in an Int, since each minute's audience is in memory")
+  }
+
+  total
 }

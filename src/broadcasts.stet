@@ -96,6 +96,8 @@ pub fn timeline(card: RateCard, broadcast: Broadcast) -> Timeline {
 }
 
 fn timeline_of_tracks(card: RateCard, take seen: List<Track>, length: Size) -> Timeline {
+  proved require seen.size == card.placements.size, every track in seen { track.size == length }
+
   kept = seen.map(track => glimpses.discard(track, card.max_gap_seconds, card.min_length_seconds))
   charges = List.filled_by(length, second => most_valuable(card.placements, kept, second))
   Timeline { seen, kept, charges }
@@ -115,7 +117,7 @@ pub spec fn audience_charged(charges: [Charge?], audience: [Count], placement: I
 spec fn seconds_in(track: [CombinedWeight?]) -> Int { track.count(weight => weight is not none) }
 
 fn Timeline.usage(self, audience: [Count], placement: Size) -> Usage {
-  require @charges.size == audience.size * 60
+  require @charges.size == audience.size * 60, placement < @seen.size, placement < @kept.size
   claim result.on_screen_seconds == seconds_in(@seen[placement])
   claim result.glimpse_seconds == seconds_in(@seen[placement]) - seconds_in(@kept[placement])
   claim result.billed_seconds == @charges.count(charge => charge?.placement == placement)

@@ -28,7 +28,7 @@ pub spec fn is_best_charge(
 // Takes a track for each placement. They all have the same audience in a given second, so it plays
 // no part in the choice.
 pub fn most_valuable(placements: [Placement], tracks: [Track], second: Size) -> Charge? {
-  require tracks.size == placements.size, every track in tracks { second < track.size }
+  proved require tracks.size == placements.size, every track in tracks { second < track.size }
   claim is_best_charge(result, placements, tracks, second)
 
   var best: Charge? = none
@@ -43,5 +43,7 @@ pub fn most_valuable(placements: [Placement], tracks: [Track], second: Size) -> 
 }
 
 fn worth(placements: [Placement], charge: Charge) -> i128 {
+  require charge.placement < placements.size
+
   i128(placements[charge.placement].rate.units) * charge.weight
 }

@@ -18,18 +18,21 @@ spec fn is_ordinary_broadcast(broadcast: Broadcast) -> Bool {
   broadcast.audience.size <= 360 and every viewers in broadcast.audience { viewers <= 200_000_000 }
 }
 
-pub proof fn an_ordinary_match_is_billed(
-  card: RateCard,
-  contract: Contract,
-  broadcasts: [Broadcast],
-  match_result: MatchResult,
-) {
-  require is_billable(card, broadcasts), is_ordinary_card(card)
-  require broadcasts.size <= 20, every broadcast in broadcasts { is_ordinary_broadcast(broadcast) }
-  require contract.bonus(match_result) <= 1_000_000_000
-  claim bill(card, contract, broadcasts, match_result) succeeds
+// At most 20 such broadcasts on such a card, with a bonus of up to R$ 1 billion.
+spec fn is_ordinary(card: RateCard, broadcasts: [Broadcast], bonus: Amount) -> Bool {
+  is_ordinary_card(card)
+    and broadcasts.size <= 20
+    and (every broadcast in broadcasts { is_ordinary_broadcast(broadcast) })
+    and bonus <= 1_000_000_000
+}
 
-  if meter_all(card, broadcasts) returns usages {
+proof fn an_ordinary_match_fits(card: RateCard, broadcasts: [Broadcast], bonus: Amount) {
+  require is_billable(card, broadcasts)
+  claim if is_ordinary(card, broadcasts, bonus) and meter_all(card, broadcasts) returns usages {
+    prices_in_centavos(card, usages).sum() + bonus.units <= Int.max_value()
+  }
+
+  if is_ordinary(card, broadcasts, bonus) and meter_all(card, broadcasts) returns usages {
     prove every at, broadcast in broadcasts {
       every usage in usages[at] { usage.weighted_audience.value() <= most_per_broadcast() }
     } by {

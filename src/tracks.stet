@@ -35,7 +35,7 @@ pub spec fn is_best_weight(
 
 // Returns the placement's track for the first `length` seconds.
 pub fn lay_out(card: RateCard, appearances: [Appearance], placement: Str, length: Size) -> Track {
-  require every appearance in appearances { appearance.end <= length }
+  proved require every appearance in appearances { appearance.end <= length }
   claim result.size == length
   claim every second in 0..length {
     is_best_weight(result[second], card, appearances, placement, second)
