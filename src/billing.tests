@@ -75,6 +75,15 @@ test "what can't be priced is refused" {
   expect fee_for([broadcast("TV", 1, []), broadcast("TV", 1, [])]) fails :repeated_broadcast("TV")
 }
 
+test "a record that ends with the audience figures is billed however it's cut, and a longer one never is" {
+  cut = each(51..60)
+  expect fee_for([broadcast("TV", 1_000_000, [shirt(50, cut), shirt(cut, 60)])]) == 1000
+  expect fee_for([broadcast("TV", 1, [shirt(50, cut + 1), shirt(cut + 1, 61)])]) fails :no_audience(
+    "TV",
+    _,
+  )
+}
+
 test "an amount that's too large is refused" {
   var dear = card()
   dear.placements = [Placement { name: "shirt", rate: Brl.units(Int.max_value()) }]

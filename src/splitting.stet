@@ -1,5 +1,5 @@
-// The proof that splitting a continuous appearance into adjoining records never changes an invoice.
-// It covers one cut, and so any number of them, made one after another.
+// The proof that splitting a continuous appearance into adjoining records never changes an invoice,
+// or whether there is one. It covers one cut, and so any number of them, made one after another.
 part of billing
 
 spec fn are_halves(whole: Appearance, first: Appearance, second: Appearance) -> Bool {
@@ -33,6 +33,22 @@ spec fn is_split(whole: [Broadcast], split: [Broadcast], changed: Int, at: Int) 
     and every other in 0..whole.size { other == changed or split[other] == whole[other] }
 }
 
+// How a call of `bill` ends. A refusal's details are left out, since they can quote the cut record.
+type Outcome = billed(Invoice) | too_large | bad_data
+
+fn outcome(
+  card: RateCard,
+  contract: Contract,
+  broadcasts: [Broadcast],
+  match_result: MatchResult,
+) -> Outcome {
+  invoice = bill(card, contract, broadcasts, match_result) catch problem {
+    return if problem is :too_large { :too_large } else { :bad_data }
+  }
+
+  :billed(invoice)
+}
+
 pub proof fn splitting_keeps_the_invoice(
   card: RateCard,
   contract: Contract,
@@ -43,9 +59,9 @@ pub proof fn splitting_keeps_the_invoice(
   at: Int,
 ) {
   require is_split(whole, split, changed, at)
-  claim if is_billable(card, whole) { is_billable(card, split) }
-  claim if bill(card, contract, whole, match_result) returns before
-      and bill(card, contract, split, match_result) returns after {
+  claim is_billable(card, split) == is_billable(card, whole)
+  claim if outcome(card, contract, whole, match_result) returns before
+      and outcome(card, contract, split, match_result) returns after {
     after == before
   }
 
