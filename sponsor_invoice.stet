@@ -73,6 +73,8 @@ pub fn bill(
   broadcasts: [Broadcast],
   match_result: MatchResult,
 ) -> Invoice fails Problem {
+  claim same as billing.bill
+
   billing.bill(card, contract, broadcasts, match_result)
 }
 

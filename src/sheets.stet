@@ -81,25 +81,71 @@ pub fn read_appearances(sheet: Str, sponsor: Str, take broadcasts: List<Broadcas
   sponsor_key = unicode.name_key(sponsor)
   broadcast_keys = broadcasts.map(broadcast => unicode.name_key(broadcast.name))
   each_row<AppearanceRow, SheetError>(sheet, (line, row) => {
-    (start, end) = (row.start.seconds, row.end.seconds)
-    if end <= start { fail SheetError.ends_too_soon(line) }
-    if unicode.name_key(row.sponsor) != sponsor_key {
+    if not add_row(edit broadcasts, broadcast_keys, sponsor_key, line, row) {
       _ = other_sponsors.add(row.sponsor)
-      return
     }
-
-    at = broadcast_keys.find(unicode.name_key(row.broadcast))
-      else fail SheetError.unknown_broadcast(line, row.broadcast)
-    look = Look {
-      screen_percent: row.screen_percent,
-      position: row.position,
-      competing_logos: row.competing_logos,
-    }
-
-    broadcasts[at].appearances.push(Appearance { placement: row.placement, start, end, look })
   })
 
   SponsorLog { broadcasts, other_sponsors: other_sponsors.keys() }
+}
+
+spec fn is_record_of(appearance: Appearance, row: AppearanceRow) -> Bool {
+  appearance.placement == row.placement
+    and appearance.start == row.start.seconds
+    and appearance.end == row.end.seconds
+    and appearance.look.screen_percent == row.screen_percent
+    and appearance.look.position == row.position
+    and appearance.look.competing_logos == row.competing_logos
+}
+
+// Says that `after` is `before` with the row's record added at the end.
+spec fn has_gained(before: Broadcast, after: Broadcast, row: AppearanceRow) -> Bool {
+  count = before.appearances.size
+  after.name == before.name
+    and after.audience == before.audience
+    and after.appearances.size == count + 1
+    and after.appearances[..count] == before.appearances
+    and is_record_of(after.appearances[count], row)
+}
+
+// Adds the row to its broadcast, or returns false if it's another sponsor's. The keys are from
+// `unicode.name_key`.
+fn add_row(
+  edit broadcasts: List<Broadcast>,
+  broadcast_keys: [Text],
+  sponsor_key: Str,
+  line: Int,
+  row: AppearanceRow,
+) -> Bool {
+  require broadcast_keys.size == broadcasts.size
+  spec is_sponsors = unicode.name_key(row.sponsor) == sponsor_key
+  spec home = broadcast_keys.find(unicode.name_key(row.broadcast))
+
+  claim fails == (row.end.seconds <= row.start.seconds or (is_sponsors and home is none))
+  claim if succeeds { result == is_sponsors }
+  claim broadcasts.size == (old broadcasts).size
+  claim every at, before in old broadcasts {
+    if succeeds and is_sponsors and home == at {
+      has_gained(before, broadcasts[at], row)
+    } else {
+      broadcasts[at] == before
+    }
+  }
+
+  (start, end) = (row.start.seconds, row.end.seconds)
+  if end <= start { fail SheetError.ends_too_soon(line) }
+  if unicode.name_key(row.sponsor) != sponsor_key { return false }
+
+  at = broadcast_keys.find(unicode.name_key(row.broadcast))
+    else fail SheetError.unknown_broadcast(line, row.broadcast)
+  look = Look {
+    screen_percent: row.screen_percent,
+    position: row.position,
+    competing_logos: row.competing_logos,
+  }
+
+  broadcasts[at].appearances.push(Appearance { placement: row.placement, start, end, look })
+  true
 }
 
 // Passes on each row that isn't blank, with its line number. A Brazilian spreadsheet separates
