@@ -2,7 +2,7 @@
 // among its own, and has the package read and bill them.
 import arrays
 import random
-import sponsor_invoice { Invoice, SponsorLog }
+import sponsor_invoice { Invoice, Problem, SheetError, SponsorLog }
 import unicode
 import ./matches { Shot, Terms, feed_names, place_names, sponsor }
 import ./model { model }
@@ -213,4 +213,57 @@ test "an invoice from the files matches the model's" (
   layout: Layout,
 ) {
   expect billed(log_of(entries, terms, layout), terms) == model(our_shots(entries, terms), terms)
+}
+
+type Mistake = unknown_broadcast | unknown_placement | outlasts_the_audience | ends_at_its_start
+
+test "one bad row of the sponsor's stops the invoice, wherever it is" (
+  entries: List<Entry>,
+  bad: Entry,
+  position: u8,
+  mistake: Mistake,
+  terms: Terms,
+  layout: Layout,
+) {
+  shot = bad.shot.fitted(terms)
+  var row = Entry { ..bad, owner: :ours }.row(terms, layout)
+  match mistake {
+    :unknown_broadcast => row[0] = "Rádio 3"
+    :unknown_placement => row[2] = unicode.upper(row[2])
+    :outlasts_the_audience => row[4] = "{terms.audiences[shot.feed].size * 60 + 1}"
+    :ends_at_its_start => row[4] = "{shot.start}"
+  }
+
+  var rows = entries.map(entry => entry.row(terms, layout))
+  rows.insert(position % (rows.size + 1), row)
+  audience = audience_rows(terms, layout)
+  match mistake {
+    :unknown_broadcast =>
+      expect read_sheets(audience, rows, layout) fails SheetError.unknown_broadcast(_, "Rádio 3")
+    :unknown_placement => expect billed(
+      read_sheets(audience, rows, layout),
+      terms,
+    ) fails Problem.unknown_placement(_, _)
+    :outlasts_the_audience =>
+      expect billed(read_sheets(audience, rows, layout), terms) fails Problem.no_audience(_, _)
+    :ends_at_its_start =>
+      expect read_sheets(audience, rows, layout) fails SheetError.ends_too_soon(_)
+  }
+}
+
+test "a minute that's repeated or missing stops the invoice, wherever it is" (
+  position: u8,
+  terms: Terms,
+  layout: Layout,
+) {
+  rows = audience_rows(terms, layout)
+  row = rows[position % rows.size]
+  minute = try row[1].to_int()
+  repeated = rows + [[unicode.upper(row[0]), row[1], "7"]]
+  expect read_sheets(repeated, [], layout) fails SheetError.repeated_minute(_, _, minute)
+
+  // The row moves to a later minute, since a sheet that only lacks its last is just shorter.
+  var moved = copy rows
+  moved[position % rows.size][1] = "9"
+  expect read_sheets(moved, [], layout) fails SheetError.missing_minute(_, minute)
 }

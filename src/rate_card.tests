@@ -1,3 +1,4 @@
+import sponsor_invoice
 import ./samples { card, plain }
 
 test "a size band starts at its own percent, and ends just before the next" {
@@ -50,4 +51,22 @@ test "a card that could be read in two ways, or has no weight for some logo, is 
   }
 
   expect false
+}
+
+test "a number that's out of range or too precise is refused, and so is an unknown field" {
+  (good, bad, field) = each(
+    (`"max_gap_seconds":2`, `"max_gap_seconds":2.000`, "max_gap_seconds"),
+    (`"max_gap_seconds":2`, `"max_gap_seconds":-1`, "max_gap_seconds"),
+    (`"min_length_seconds":3`, `"min_length_seconds":3.000`, "min_length_seconds"),
+    (`"edge":0.7500`, `"edge":0.75001`, "position_weights.edge"),
+    (`"edge":0.7500`, `"edge":100.0001`, "position_weights.edge"),
+    (`"edge":0.7500`, `"edge":-0.75`, "position_weights.edge"),
+    (`"from_percent":5.00`, `"from_percent":5.001`, "size_bands[2].from_percent"),
+    (`"from_percent":5.00`, `"from_percent":100.01`, "size_bands[2].from_percent"),
+    (`"edge":0.7500`, `"edge":0.75,"top":1`, "position_weights.top"),
+  )
+  expect sponsor_invoice.read_rate_card(json.encode(card()).replace(good, bad)) fails json.Error {
+    path: field,
+    ..,
+  }
 }

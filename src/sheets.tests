@@ -77,3 +77,34 @@ test "a file with no header isn't taken for a match with nothing in it" {
   ) fails SheetError.missing_column("broadcast")
   expect appearances_in(appearance_header) == []
 }
+
+test "no count or time in a sheet takes a thousands separator" {
+  (separator, written) = (each(",", ";"), each("1.000", `"1,000"`, "1 000"))
+  audience = "broadcast{separator}minute{separator}viewers\nTV{separator}{written}{separator}5"
+  expect read_audience(audience) fails csv.RecordError { column: "minute", .. }
+
+  (expected_column, at) = each(("start", 3), ("end", 4), ("competing_logos", 7))
+  var cells: List<Text> = ["TV", "Café Sol", "shirt", "0", "2000", "2", "center", "0"]
+  cells[at] = written
+  sheet = appearance_header.replace(",", separator) + cells.join(separator)
+  expect log_in(sheet) fails csv.RecordError { column: expected_column, .. }
+}
+
+test "a screen percent has up to two decimal places, and may end in more zeros" {
+  expect appearances_in("{appearance_header}TV,Café Sol,shirt,5,9,0.5000,center,0")
+    == [shirt(5, 9, small)]
+  expect appearance_error("TV,Café Sol,shirt,5,9,0.501,center,0")
+    == "screen_percent: must be a number with at most 2 decimal places, on line 2"
+}
+
+test "another sponsor's row has to be well formed too" {
+  expect appearance_error("TV,Aurora,shirt,5,5,2,center,0")
+    == "line 2: the end has to be after the start"
+  expect appearance_error("TV,Aurora,shirt,5,6,101,center,0")
+    == "screen_percent: must be 0 to 100, on line 2"
+}
+
+test "a missing column is named" {
+  expect "{SheetError.missing_column("end")}" == "the header row has no column named end"
+  expect log_in(appearance_header.replace(",end,", ",stop,")) fails SheetError.missing_column("end")
+}
