@@ -10,6 +10,7 @@ import ./model { model }
 const rivals: List<Text> = ["Cafe Sol", "Café Sol 2", "Café", "Aurora"]
 
 type Rival = Int where 0 <= it <= 3
+type NotesColumns = Int where 0 <= it <= 2
 type Spelling = usual | capitals | lower_case | separate_accents | padded
 type TimeStyle = seconds | minutes | hours
 
@@ -29,7 +30,7 @@ type Owner = ours | theirs(Rival, is_late: Bool)
 data Layout {
   has_semicolons: Bool,
   has_quotes: Bool,
-  has_notes: Bool,
+  notes_columns: NotesColumns,
   has_blank_rows: Bool,
   is_from_windows: Bool,
   seed: u32,
@@ -101,7 +102,7 @@ fn contract_file(terms: Terms) -> Text {
 fn Layout.sheet(self, header: Str, rows: [List<Text>]) -> Text {
   var table_rows: List<List<Text>> = [header.split(',').map(name => "{name}")]
   table_rows.extend(rows)
-  if @has_notes {
+  for _ in 0..@notes_columns {
     for at, edit row in table_rows {
       row.push(if at == 0 { "notes" } else { "{sponsor}" })
     }

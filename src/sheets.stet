@@ -157,8 +157,10 @@ fn each_row<Row: csv.Csv + Owned, E>(sheet: Str, handle: fn(Int, Row) fails E) {
     decimal_mark: if separator == ';' { :comma } else { :point },
   }
 
-  var reader = csv.named_reader(sheet, separator)
-  for column in csv.column_names<Row>() {
+  columns = csv.column_names<Row>()
+  mended = without_repeated_extra_headings(sheet, separator, columns)
+  var reader = csv.named_reader(if mended is some(text) { text[..] } else { sheet }, separator)
+  for column in columns {
     if not reader.names.any(name => name.trim() == column) {
       fail SheetError.missing_column(column)
     }
@@ -167,5 +169,22 @@ fn each_row<Row: csv.Csv + Owned, E>(sheet: Str, handle: fn(Int, Row) fails E) {
   while reader.next() {
     if reader.row.all(cell => cell.is_blank()) { continue }
     handle(reader.line, reader.decode<Row>(options))
+  }
+}
+
+// The reader refuses any repeated heading but an empty one. That only matters for a column that's
+// read, so this empties the other repeats. It returns none if there aren't any.
+fn without_repeated_extra_headings(sheet: Str, separator: csv.Separator, columns: [Text]) -> Text? {
+  var header = csv.reader(sheet, separator), seen = Set<Text>(), changes = List<csv.Change>()
+  if not header.next() { return none }
+  for at, name in header.row {
+    if not seen.add(name) and not columns.has(name.trim()) {
+      changes.push(:set(header.row_number, at, ""))
+    }
+  }
+
+  if changes.is_empty() { return none }
+  csv.with_changes(sheet, csv.Writer.for_programs(separator), changes) catch csv.MissingRow(_) {
+    panic("the header row was just read")
   }
 }

@@ -108,3 +108,14 @@ test "a missing column is named" {
   expect "{SheetError.missing_column("end")}" == "the header row has no column named end"
   expect log_in(appearance_header.replace(",end,", ",stop,")) fails SheetError.missing_column("end")
 }
+
+test "extra columns can share a heading, but a column that's read can't be repeated" {
+  expect read_audience("\nnote,broadcast,minute,note,viewers,note\na,TV,0,b,5,c\n")
+    == [Broadcast { name: "TV", audience: [5], appearances: [] }]
+  expect read_audience(
+    "broadcast,minute,viewers,note,note\nTV,0,5,,\nTV,0,6,,\n"
+  ) fails SheetError.repeated_minute(3, _, _)
+  expect read_audience(
+    "broadcast,minute,viewers,note,note,viewers\nTV,0,5,,,6\n"
+  ) fails csv.ParseError { kind: :duplicate_column, .. }
+}
