@@ -269,10 +269,8 @@ fn line_for(placement: Placement, usages: [Usage]) -> Line? {
       .div_rounded(big.Integer.from_int(weighted_audience_per_rate), :half_even)
     else never
 
-  prove usages.sum(usage => usage.glimpse_seconds) >= 0
-    and usages.sum(usage => usage.billed_seconds) >= 0
-  prove usages.sum(usage => usage.glimpse_seconds) + usages.sum(usage => usage.billed_seconds)
-    <= usages.sum(usage => usage.on_screen_seconds)
+  proof rounds_to_the_price(centavos.value(), placement, usages)
+  proof totals_within_screen_time(usages)
   Line {
     placement: placement.name,
     on_screen_seconds: total_seconds(usages, usage => usage.on_screen_seconds),
@@ -292,4 +290,26 @@ fn total_seconds(usages: [Usage], seconds_of: pure fn(Usage) -> Int) -> Int {
   }
 
   total
+}
+
+// A price has only one rounding, so the one that `big` finds is the one that the claims work out.
+proof fn rounds_to_the_price(centavos: Int, placement: Placement, usages: [Usage]) {
+  require every usage in usages { usage.weighted_audience.value() >= 0 }
+  require big.is_rounded_quotient(
+    centavos,
+    placement.rate.units * usages.sum(usage => usage.weighted_audience.value()),
+    weighted_audience_per_rate,
+    :half_even,
+  )
+  claim centavos == price_in_centavos(placement, usages) and centavos >= 0
+}
+
+proof fn totals_within_screen_time(usages: [Usage]) {
+  require every usage in usages { usage.is_within_screen_time() }
+
+  spec glimpses = usages.sum(usage => usage.glimpse_seconds)
+  spec billed = usages.sum(usage => usage.billed_seconds)
+  claim glimpses >= 0
+    and billed >= 0
+    and glimpses + billed <= usages.sum(usage => usage.on_screen_seconds)
 }
