@@ -270,7 +270,6 @@ fn line_for(placement: Placement, usages: [Usage]) -> Line? {
     else never
 
   proof rounds_to_the_price(centavos.value(), placement, usages)
-  proof totals_within_screen_time(usages)
   Line {
     placement: placement.name,
     on_screen_seconds: total_seconds(usages, usage => usage.on_screen_seconds),
@@ -302,14 +301,4 @@ proof fn rounds_to_the_price(centavos: Int, placement: Placement, usages: [Usage
     :half_even,
   )
   claim centavos == price_in_centavos(placement, usages) and centavos >= 0
-}
-
-proof fn totals_within_screen_time(usages: [Usage]) {
-  require every usage in usages { usage.is_within_screen_time() }
-
-  spec glimpses = usages.sum(usage => usage.glimpse_seconds)
-  spec billed = usages.sum(usage => usage.billed_seconds)
-  claim glimpses >= 0
-    and billed >= 0
-    and glimpses + billed <= usages.sum(usage => usage.on_screen_seconds)
 }

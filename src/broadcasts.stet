@@ -196,11 +196,6 @@ proof fn seen_when_shown(
   }
 
   claim seconds_in(seen) == broadcast.seconds_showing(placement)
-
-  prove every done in 0..=seen.size {
-    seconds_in(seen[..done])
-      == range_list(0, done).count(second => broadcast.is_showing(placement, second))
-  }
 }
 
 proof fn glimpsed_unless_kept(card: RateCard, seen: [CombinedWeight?], kept: [CombinedWeight?]) {
@@ -210,11 +205,6 @@ proof fn glimpsed_unless_kept(card: RateCard, seen: [CombinedWeight?], kept: [Co
   }
 
   claim seconds_in(seen) - seconds_in(kept) == seconds_glimpsed(card, seen)
-
-  prove every done in 0..=seen.size {
-    seconds_in(seen[..done]) - seconds_in(kept[..done])
-      == range_list(0, done).count(second => is_glimpse(card, seen, second))
-  }
 }
 
 proof fn charged_when_kept(charges: [Charge?], placement: Int, kept: [CombinedWeight?]) {

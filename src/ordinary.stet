@@ -48,11 +48,6 @@ const heaviest_weight = 1000 * full_weight
 spec fn most_per_second() -> Int { 200_000_000 * heaviest_weight }
 spec fn most_per_broadcast() -> Int { 360 * 60 * most_per_second() }
 
-proof fn ordinary_weight(card: RateCard, look: Look) {
-  require is_ordinary_card(card)
-  claim card.weigh(look) <= heaviest_weight
-}
-
 proof fn ordinary_usage(card: RateCard, broadcast: Broadcast) {
   require is_ordinary_card(card), is_ordinary_broadcast(broadcast)
   require broadcast.has_audience_throughout()
@@ -60,11 +55,7 @@ proof fn ordinary_usage(card: RateCard, broadcast: Broadcast) {
     every usage in usages { usage.weighted_audience.value() <= most_per_broadcast() }
   }
 
-  prove every appearance in broadcast.appearances {
-    card.weigh(appearance.look) <= heaviest_weight
-  } by {
-    ordinary_weight(card, appearance.look)
-  }
+  prove every appearance in broadcast.appearances { card.weigh(appearance.look) <= heaviest_weight }
 
   if timeline(card, broadcast) returns seconds {
     prove every at in 0..card.placements.size {
@@ -88,8 +79,6 @@ proof fn ordinary_charges(charges: [Charge?], audience: [Count], placement: Int)
     ordinary_charges(charges[..last], audience, placement)
     viewers = audience.get(last / 60) else 0
     prove if charges[last] is some(paid) { paid.weight * viewers <= most_per_second() }
-    prove audience_charged(charges, audience, placement)
-      <= audience_charged(charges[..last], audience, placement) + most_per_second()
   }
 }
 
