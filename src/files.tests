@@ -1,6 +1,5 @@
 // Writes a generated match as the four files that staff would supply, with other sponsors' rows
 // among its own, and has the package read and bill them.
-import arrays
 import random
 import sponsor_invoice { Invoice, Problem, SheetError, SponsorLog }
 import unicode
@@ -69,7 +68,7 @@ fn rates_file(terms: Terms) -> Text {
     "\{\"from_percent\": {from}, \"weight\": {weight}}"
   })
 
-  [center, edge, corner] = arrays.map(terms.by_position, weight => decimal(weight.units(), 4))
+  [center, edge, corner] = terms.by_position.map(weight => decimal(weight.units(), 4)) else never
   """
     \{
       "max_gap_seconds": {terms.max_gap},
@@ -83,7 +82,7 @@ fn rates_file(terms: Terms) -> Text {
 }
 
 fn contract_file(terms: Terms) -> Text {
-  [win, draw, loss] = arrays.map(terms.bonuses, bonus => decimal(bonus, 2))
+  [win, draw, loss] = terms.bonuses.map(bonus => decimal(bonus, 2)) else never
   cap = if terms.room_above_floor is some(room) {
     "\"cap\": {decimal(terms.floor + room, 2)},"
   } else {
