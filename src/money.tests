@@ -103,3 +103,12 @@ test "the refusal doesn't depend on which of json's readers a caller uses" {
 test "an amount reads back from JSON" (amount: Brl) {
   expect json.decode_strict<Brl>(json.encode(amount)) == amount
 }
+
+test "a printed amount has its sign and all its digits, in groups of three" (amount: Brl) {
+  (sign, number) = reais(amount).cut_text("R$ ")
+  (whole, centavos) = (try number).cut(',')
+  groups = whole.split('.').list()
+  expect 1 <= groups[0].size <= 3 and groups[1..].all(group => group.size == 3)
+  expect centavos?.size == 2
+  expect "{sign}{groups.join("")}{try centavos}".to_int() == amount.units
+}
