@@ -68,20 +68,37 @@ fn invoice_for_a_win(rates: Str, terms: Str, audience: Str, appearances: Str) ->
 The readers and `bill` fail on a mistake in the data, and `"{e}"` says what it is. `as_json` writes the invoice as JSON. You can also build the inputs as values, as [example/demo.stet](example/demo.stet) does. [sponsor_invoice.stet](sponsor_invoice.stet) has every type and function that a caller can import.
 
 ## What's proved
-The package's `bill` only calls the one in src/billing.stet, and these hold for every invoice that it returns:
+These hold for every invoice that `bill` returns:
+- A record's weight is the exact product of the card's weights for its size band, its position and its number of competing logos.
 - Each second of a broadcast is billed at most once, at the most valuable placement that's on screen and isn't a glimpse. If there is such a placement, the second is billed.
 - No second is billed at a placement unless a record shows it then, and a broadcast's billed seconds never add up to more than the sponsor's time on screen.
 - An appearance that's under the minimum length after joining earns nothing.
-- If a record is split into two that adjoin, the invoice is the same.
+- A line's seconds on screen are those in which a record shows its placement, and its glimpses are those of them whose appearance is too short. Its glimpses and billed seconds never exceed its seconds on screen, so the number printed for Outranked is never negative.
 - Each line is the exact price of its billed seconds, rounded once to the centavo.
+- The bonus is the contract's for the match's result.
 - The lines, the bonus and the adjustment add up to the fee. It's between the floor and the cap, and is only ever adjusted to one of them.
 
-`bill` is also proved to refuse every repeated broadcast, unknown placement and appearance with no audience figure, and to have no other failure but the one for an amount that's too large.
+These say when there is an invoice:
+- `bill` refuses a repeated broadcast, an unknown placement, an appearance with no audience figure, and a match whose lines and bonus come to more than R$ 92,233,720,368,547,758.07. It bills every other match.
+- A realistic match is never too large. That covers up to 20 broadcasts of six hours and 200 million viewers each, 100 placements at R$ 10,000, weights of 10 and a bonus of R$ 1 billion.
+- If a record is split into two that adjoin, the invoice is the same. A split never turns an invoice into a refusal, or a refusal into an invoice.
+- `bill` always ends. The library's own indexes and arithmetic never go out of range, apart from one sum that's checked at run time.
+
+Once a row of the appearances sheet has been parsed, it's added unchanged to the broadcast that it names if it's the sponsor's, and changes no broadcast if it isn't. It's refused only if it doesn't end after its start, or is the sponsor's and names no known broadcast. That proof covers one row. The loop over the rows, and the list of names that it looks in, are only tested.
+
+The proofs take Stet's own packages as correct, including its big integers and its comparison of names. They assume that memory doesn't run out, and say nothing about a call that panics.
+
+## What's checked at run time
+- That a line's total seconds fit in an Int. Passing that would take more audience figures than memory holds.
+- That a sheet's header row is still there when it's read a second time.
+- That a value which a caller builds is valid for its type, such as an Appearance that ends after its start, or a Line whose seconds add up. The readers refuse a bad value, and building one panics.
 
 ## What's only tested
-- Looking up and multiplying a record's three weights, picking the result's bonus, and the counts of on-screen and glimpse seconds. Whole invoices are compared with a separate, slow model on generated matches.
-- That the refusal for too large an amount comes only when it should, and that nothing panics. Some indexes and sums are checked at run time.
+- That the files give `bill` the right rate card, contract and audiences, every one of the sponsor's rows in the right broadcast, and none of another sponsor's. Generated matches are written as files, with rivals' rows, near-miss names and various layouts. Their invoices are compared with a separate, slow model, on generated rate cards and bonuses.
+- That a bad row, or a missing or repeated minute, stops the invoice wherever it is in a sheet.
 - That an amount of money is read as it was written, or refused. Generated amounts are tried in every field, with and without separators.
-- Reading the files, choosing the sponsor's rows, and printing the invoice.
+- That repeating the records, or changing their order, changes nothing.
+- Which mistake a refusal names, and its wording.
+- Printing the invoice, apart from the Outranked number, and all that the command does.
 - That a new project can add the library. A script follows the steps above.
 - Size: a script bills 1.44 million records, which takes about a second and 200 MB.

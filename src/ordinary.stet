@@ -1,8 +1,8 @@
-// The proof that a match of any realistic size gets its invoice. It goes by the inputs alone, so it
-// holds `bill` to that whatever the rule for `too_large` says.
+// The proof that a match of any realistic size gets its invoice. "Ordinary" is defined by the
+// inputs alone, so this would expose a rule for `too_large` that refused too much.
 part of billing
 
-// At most 100 placements at up to R$ 10,000, on which no logo weighs more than 1,000.
+// At most 100 placements at up to R$ 10,000, with no weight over 10.
 spec fn is_ordinary_card(card: RateCard) -> Bool {
   card.placements.size <= 100
     and (every placement in card.placements { placement.rate <= 10_000 })
