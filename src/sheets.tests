@@ -119,3 +119,12 @@ test "extra columns can share a heading, but a column that's read can't be repea
     "broadcast,minute,viewers,note,note,viewers\nTV,0,5,,,6\n"
   ) fails csv.ParseError { kind: :duplicate_column, .. }
 }
+
+test "two ditto marks in a notes column don't hide a row" {
+  sheet = appearance_header.replace("\n", ",notes\n")
+    + "TV,Café Sol,shirt,0,5,2,center,0,replay\n"
+    + "TV,Café Sol,shirt,10,15,2,center,0,\"\n"
+    + "TV,Café Sol,shirt,20,25,2,center,0,\"\n"
+  expect ("{appearances_in(sheet).size} rows" catch e { "{e}" })
+    == "line 3: a quote opens here, and takes a later row into its cell"
+}
