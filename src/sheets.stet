@@ -29,6 +29,7 @@ pub type SheetError =
   | missing_minute(broadcast: Text, minute: Int)
   | unknown_broadcast(line: Int, broadcast: Text)
   | ends_too_soon(line: Int)
+  | hidden_row(line: Int)
 
 pub SheetError is Shown {
   fn text(self) -> Text {
@@ -39,6 +40,7 @@ pub SheetError is Shown {
       :missing_minute(broadcast, minute) => "{broadcast} has no audience for minute {minute}"
       :unknown_broadcast(line, broadcast) => "line {line}: {broadcast} has no audience figures"
       :ends_too_soon(line) => "line {line}: the end has to be after the start"
+      :hidden_row(line) => "line {line}: a quote opens here, and takes a later row into its cell"
     }
   }
 }
@@ -148,15 +150,9 @@ fn add_row(
   true
 }
 
-// Passes on each row that isn't blank, with its line number. A Brazilian spreadsheet separates
-// cells with semicolons, and then writes decimals with a comma.
+// Passes on each row that isn't blank, with its line number.
 fn each_row<Row: csv.Csv + Owned, E>(sheet: Str, handle: fn(Int, Row) fails E) {
   separator = csv.guess_separator(sheet)
-  options = csv.RecordOptions {
-    trim_cells: true,
-    decimal_mark: if separator == ';' { :comma } else { :point },
-  }
-
   columns = csv.column_names<Row>()
   mended = without_repeated_extra_headings(sheet, separator, columns)
   var reader = csv.named_reader(if mended is some(text) { text[..] } else { sheet }, separator)
@@ -166,10 +162,68 @@ fn each_row<Row: csv.Csv + Owned, E>(sheet: Str, handle: fn(Int, Row) fails E) {
     }
   }
 
+  if rows_within<Row>(reader.names, reader.names, separator) > 0 {
+    fail SheetError.hidden_row(reader.line)
+  }
+
   while reader.next() {
     if reader.row.all(cell => cell.is_blank()) { continue }
-    handle(reader.line, reader.decode<Row>(options))
+    if rows_within<Row>(reader.row, reader.names, separator) > 1 {
+      fail SheetError.hidden_row(reader.line)
+    }
+
+    handle(reader.line, reader.decode<Row>(record_options(separator)))
   }
+}
+
+// A Brazilian spreadsheet separates cells with semicolons, and then writes decimals with a comma.
+fn record_options(separator: csv.Separator) -> csv.RecordOptions {
+  csv.RecordOptions {
+    trim_cells: true,
+    decimal_mark: if separator == ';' { :comma } else { :point },
+  }
+}
+
+// To CSV, two stray quotes, such as ditto marks, make one cell of all that's between them. This
+// takes the quotes around a cell of several lines as plain text, and counts the lines that are then
+// valid rows. It returns the highest count of any such cell.
+fn rows_within<Row: csv.Csv + Owned>(
+  cells: [Text],
+  headings: [Text],
+  separator: csv.Separator,
+) -> Int {
+  var most = 0
+  for at, cell in cells {
+    if not cell.has('\n') { continue }
+
+    lines = "\"{cell}\"".lines()
+    rows = List.filled_by(lines.size, number => {
+      before = if number == 0 { cells[..at] } else { [] }
+      after = if number == lines.size - 1 { cells[at + 1..] } else { [] }
+      before + lines[number].split(separator).map(part => "{part}") + after
+    })
+
+    most = max(most, rows.count(row => is_valid_row<Row>(row, headings, separator)))
+  }
+
+  most
+}
+
+fn is_valid_row<Row: csv.Csv + Owned>(
+  cells: [Text],
+  headings: [Text],
+  separator: csv.Separator,
+) -> Bool {
+  if cells.size != headings.size { return false }
+
+  var writer = csv.Writer.for_programs(separator)
+  writer.write_row(headings)
+  writer.write_row(cells)
+  rows = csv.decode<Row>(writer.take_text(), separator, record_options(separator)) catch _ {
+    return false
+  }
+
+  rows.size == 1
 }
 
 // The reader refuses any repeated heading but an empty one. That only matters for a column that's

@@ -128,3 +128,13 @@ test "two ditto marks in a notes column don't hide a row" {
   expect ("{appearances_in(sheet).size} rows" catch e { "{e}" })
     == "line 3: a quote opens here, and takes a later row into its cell"
 }
+
+test "a line break at either end of a name isn't taken for a hidden row" {
+  name = each("\"TV\n\"", "\"\nTV\"")
+  expect appearances_in("{appearance_header}{name},Café Sol,shirt,5,9,2,center,0") == [shirt(5, 9)]
+}
+
+test "two ditto marks for the sponsor aren't taken for another sponsor's name" {
+  rows = "TV,\",shirt,0,5,2,center,0\nTV,\",shirt,10,15,2,center,0\n"
+  expect log_in(appearance_header + rows) fails SheetError.hidden_row(2)
+}
