@@ -5,6 +5,7 @@ import sponsor_invoice { Invoice, Problem, SheetError, SponsorLog }
 import unicode
 import ./matches { Shot, Terms, feed_names, place_names, sponsor }
 import ./model { model }
+import ./samples
 
 const rivals: List<Text> = ["Cafe Sol", "Café Sol 2", "Café", "Aurora"]
 
@@ -266,4 +267,24 @@ test "a minute that's repeated or missing stops the invoice, wherever it is" (
   var moved = copy rows
   moved[position % rows.size][1] = "9"
   expect read_sheets(moved, [], layout) fails SheetError.missing_minute(_, minute)
+}
+
+test "a broadcast that two audience sheets spell differently isn't billed twice" {
+  header = "broadcast,sponsor,placement,start,end,screen_percent,position,competing_logos"
+  broadcasts = ["TV", "tv"].flat_map(name => {
+    audiences = sponsor_invoice.read_audience("broadcast,minute,viewers\n{name},0,1000000")
+    sponsor_invoice.read_appearances(
+      "{header}\nTV,A,shirt,0,10,2,center,0",
+      "A",
+      audiences,
+    ).broadcasts
+  })
+
+  contract = sponsor_invoice.Contract { sponsor: "A" }
+  expect sponsor_invoice.bill(
+    samples.card(),
+    contract,
+    broadcasts,
+    :win,
+  ) fails Problem.repeated_broadcast("tv")
 }

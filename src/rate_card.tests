@@ -40,6 +40,7 @@ test "the product of the smallest weights isn't lost, and that of the largest fi
 test "a card that could be read in two ways, or has no weight for some logo, is refused" {
   (good, bad, message) = each(
     (`"board"`, `"shirt"`, `"placements": can't repeat a name`),
+    (`"board"`, `"shirt "`, `"placements": can't repeat a name`),
     (`"from_percent":0.00`, `"from_percent":0.1`, `"size_bands": must start at 0 percent and rise`),
     (`"from_percent":5.00`, `"from_percent":1`, `"size_bands": must start at 0 percent and rise`),
     (`[1.0000,0.8000,0.6000]`, `[]`, `"clutter_weights": can't be empty`),
