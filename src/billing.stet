@@ -3,6 +3,7 @@ part ordinary, splitting
 
 import big
 import json { Json }
+import unicode
 import ./broadcasts { Broadcast, Usage, audience_charged, meter, timeline }
 import ./charges { Charge }
 import ./contracts { Contract, MatchResult }
@@ -83,6 +84,15 @@ pub fn bill(
     earned = prices_in_centavos(card, meter_all(card, broadcasts)).sum()
       + contract.bonus(match_result).units
     if earned <= Int.max_value() { succeeds } else { fails :too_large }
+  }
+
+  // Two broadcasts that a sheet would take for one are never both billed.
+  claim if succeeds {
+    every at, broadcast in broadcasts {
+      every other in 0..at {
+        unicode.name_key(broadcasts[other].name) != unicode.name_key(broadcast.name)
+      }
+    }
   }
 
   claim if fails :too_large { is_billable(card, broadcasts) }

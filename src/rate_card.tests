@@ -71,3 +71,31 @@ test "a number that's out of range or too precise is refused, and so is an unkno
     ..,
   }
 }
+
+table Padding | text: Str {
+  bare        | ""
+  space       | " "
+  tab         | "\t"
+  no_break    | "\u{a0}"
+}
+
+test "on any card that's accepted, a sheet's row is never taken for another placement's" (
+  paddings: [(Padding, Padding); 2],
+) {
+  [first, second] = paddings.map(((before, after)) => "{before.text}shirt{after.text}") else never
+  text =
+    json.encode(card()).replace(`"shirt"`, json.quote(first)).replace(`"board"`, json.quote(second))
+  _ = sponsor_invoice.read_rate_card(text) catch _ {
+    expect first.trim() == second.trim()
+    return
+  }
+
+  header = "broadcast,sponsor,placement,start,end,screen_percent,position,competing_logos"
+  audiences = sponsor_invoice.read_audience("broadcast,minute,viewers\nTV,0,5")
+  log = sponsor_invoice.read_appearances(
+    "{header}\nTV,A,\"{second}\",0,9,2,center,0",
+    "A",
+    audiences,
+  )
+  expect log.broadcasts[0].appearances[0].placement != first
+}
