@@ -26,7 +26,8 @@ None.
 - An appearance's length includes the seconds in which another placement outranks it. A glimpse outranks nothing.
 - Every placement on the rate card has a line, even if it earned nothing.
 - A caller can't make a Line whose seconds don't add up. Reading one from JSON is refused, and building one panics.
-- In the sheets, a sponsor's or a broadcast's name matches whatever its case, but its accents count. A placement's name has to match the rate card exactly.
+- In the sheets, a sponsor's or a broadcast's name matches whatever its case, but its accents count. A placement's name has to match the rate card exactly, once the spaces around its cell are dropped.
+- `bill` refuses two broadcasts whose names a sheet would take for one. A rate card is refused if two placements' names differ only in the spaces around them.
 - No invoice is made if a minute's audience is missing or repeated, or if one of the sponsor's records has an unknown broadcast or placement, or outlasts the audience figures. Another sponsor's rows only have to be well formed.
 - A rate, floor, cap or bonus with more than two digits after the point is refused with its field's name. That holds if they're zeros, if it's in quotes or has an exponent (`1.200e4`), and if it's the bonus for another result.
 - Without quotes, `12.000,00` and `1.200.000` aren't JSON, so the refusal gives their position in the file and not their field.

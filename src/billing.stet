@@ -129,7 +129,9 @@ pub fn bill(
 // Says that no broadcast is given twice, and that each appearance has a rate and an audience.
 pub spec fn is_billable(card: RateCard, broadcasts: [Broadcast]) -> Bool {
   every at, broadcast in broadcasts {
-    (every earlier in broadcasts[..at] { earlier.name != broadcast.name })
+    (every earlier in broadcasts[..at] {
+      unicode.name_key(earlier.name) != unicode.name_key(broadcast.name)
+    })
       and broadcast.has_audience_throughout()
       and every appearance in broadcast.appearances {
         any placement in card.placements { placement.name == appearance.placement }
@@ -179,10 +181,9 @@ spec fn are_counted(lines: [Line], usages: [List<Usage>]) -> Bool {
 fn find_problem(card: RateCard, broadcasts: [Broadcast]) -> Problem? {
   claim (result is none) == is_billable(card, broadcasts)
 
+  keys = broadcasts.map(broadcast => unicode.name_key(broadcast.name))
   for at, broadcast in broadcasts {
-    if broadcasts[..at].any(earlier => earlier.name == broadcast.name) {
-      return :repeated_broadcast(broadcast.name)
-    }
+    if keys[..at].has(keys[at]) { return :repeated_broadcast(broadcast.name) }
 
     for appearance in broadcast.appearances {
       if not card.placements.any(placement => placement.name == appearance.placement) {
@@ -198,7 +199,7 @@ fn find_problem(card: RateCard, broadcasts: [Broadcast]) -> Problem? {
 
 // Returns a row for each broadcast, with a column for each placement.
 fn meter_all(card: RateCard, broadcasts: [Broadcast]) -> List<List<Usage>> {
-  proved require is_billable(card, broadcasts)
+  proved require every broadcast in broadcasts { broadcast.has_audience_throughout() }
   claim result.size == broadcasts.size
   claim every at, broadcast in broadcasts {
     meter(card, broadcast) returns _ and identical(result[at], meter(card, broadcast))

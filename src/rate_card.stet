@@ -44,9 +44,10 @@ pub data RateCard {
 
 pub RateCard is Json
 
+// A sheet's cells are trimmed, so spaces around a name can't tell two placements apart.
 fn has_unique_names(placements: [Placement]) -> Bool {
   every i in 0..placements.size {
-    every j in 0..i { placements[j].name != placements[i].name }
+    every j in 0..i { placements[j].name.trim() != placements[i].name.trim() }
   }
 }
 
