@@ -138,3 +138,8 @@ test "two ditto marks for the sponsor aren't taken for another sponsor's name" {
   rows = "TV,\",shirt,0,5,2,center,0\nTV,\",shirt,10,15,2,center,0\n"
   expect log_in(appearance_header + rows) fails SheetError.hidden_row(2)
 }
+
+test "commas in an extra column don't hide that a sheet uses semicolons" {
+  expect read_audience("broadcast;minute;viewers;pontos (SP, RJ, MG, RS, PR)\nTV;0;5;12,5\n")
+    == [Broadcast { name: "TV", audience: [5], appearances: [] }]
+}
