@@ -85,3 +85,21 @@ test "a note can have any number of lines and separators" (column: Column, notes
   cells = notes.map(lines => Note.quoted(lines).cell(column.separator()))
   expect column.read_with(cells) == read_both(audience, appearances)
 }
+
+table Mark  | text: Str {
+  comma     | ","
+  semicolon | ";"
+  tab       | "\t"
+  bar       | "|"
+}
+
+test "punctuation in the notes is never taken for the sheet's separator" (
+  column: Column,
+  mark: Mark,
+  counts: [Few; 5],
+) {
+  if mark.text == column.separator() { return }
+
+  cells = counts.map(count => "SP{mark.text} RJ{mark.text} ".repeat(count) + "MG")
+  expect column.read_with(cells) == read_both(audience, appearances)
+}
