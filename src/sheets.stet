@@ -152,14 +152,12 @@ fn add_row(
 
 // Passes on each row that isn't blank, with its line number.
 fn each_row<Row: csv.Csv + Owned, E>(sheet: Str, handle: fn(Int, Row) fails E) {
-  separator = csv.guess_separator(sheet)
   columns = csv.column_names<Row>()
+  separator = find_separator(sheet, columns)
   mended = without_repeated_extra_headings(sheet, separator, columns)
   var reader = csv.named_reader(if mended is some(text) { text[..] } else { sheet }, separator)
   for column in columns {
-    if not reader.names.any(name => name.trim() == column) {
-      fail SheetError.missing_column(column)
-    }
+    if not has_column(reader.names, column) { fail SheetError.missing_column(column) }
   }
 
   if rows_within<Row>(reader.names, reader.names, separator) > 0 {
@@ -175,6 +173,19 @@ fn each_row<Row: csv.Csv + Owned, E>(sheet: Str, handle: fn(Int, Row) fails E) {
     handle(reader.line, reader.decode<Row>(record_options(separator)))
   }
 }
+
+// Returns the separator that finds most of the columns in the header. Punctuation in an extra
+// column can mislead csv's guess, so that only settles a tie.
+fn find_separator(sheet: Str, columns: [Text]) -> csv.Separator {
+  separators: [csv.Separator; 5] = [csv.guess_separator(sheet), ',', ';', '\t', '|']
+  separators.max_by(separator => {
+    var header = csv.reader(sheet, separator)
+    _ = header.next() catch _ { return 0 }  // With the wrong separator, quotes are out of place.
+    columns.count(column => has_column(header.row, column))
+  }) else never
+}
+
+fn has_column(headings: [Text], column: Str) -> Bool { headings.any(name => name.trim() == column) }
 
 // A Brazilian spreadsheet separates cells with semicolons, and then writes decimals with a comma.
 fn record_options(separator: csv.Separator) -> csv.RecordOptions {
