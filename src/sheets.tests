@@ -143,3 +143,8 @@ test "commas in an extra column don't hide that a sheet uses semicolons" {
   expect read_audience("broadcast;minute;viewers;pontos (SP, RJ, MG, RS, PR)\nTV;0;5;12,5\n")
     == [Broadcast { name: "TV", audience: [5], appearances: [] }]
 }
+
+test "a repeated heading of two lines doesn't shift the line numbers" {
+  sheet = "broadcast,minute,viewers,\"a\nb\",\"a\nb\"\nTV,0,5,,\nTV,0,6,,\n"
+  expect read_audience(sheet) fails SheetError.repeated_minute(5, _, _)
+}
