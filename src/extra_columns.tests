@@ -1,5 +1,5 @@
 // Adds a column of notes to each sheet, as staff might. It must never change what's read.
-import sponsor_invoice { Broadcast }
+import sponsor_invoice { Broadcast, SheetError }
 
 const audience = "broadcast,minute,viewers\nTV,0,10\nStream,0,20\nStream,1,30\nTV,1,40"
 
@@ -102,4 +102,15 @@ test "punctuation in the notes is never taken for the sheet's separator" (
 
   cells = counts.map(count => "SP{mark.text} RJ{mark.text} ".repeat(count) + "MG")
   expect column.read_with(cells) == read_both(audience, appearances)
+}
+
+test "a refusal names the line that its row starts on, whatever the extra columns hold" (
+  headings: List<Lines>,
+  note: Lines,
+) {
+  header = headings.map(lines => ",{Note.quoted(lines).cell(",")}").join("")
+  row = "TV,0,5" + ",{Note.quoted(note).cell(",")}".repeat(headings.size) + "\n"
+  before = "broadcast,minute,viewers{header}\n{row}"
+  line = before.count("\n") + 1
+  expect sponsor_invoice.read_audience(before + row) fails SheetError.repeated_minute(line, "TV", 0)
 }
