@@ -238,17 +238,14 @@ fn is_valid_row<Row: csv.Csv + Owned>(
 }
 
 // The reader refuses any repeated heading but an empty one. That only matters for a column that's
-// read, so this empties the other repeats. It returns none if there aren't any.
+// read, so this puts a number before each of the others. It returns none if nothing is repeated.
 fn without_repeated_extra_headings(sheet: Str, separator: csv.Separator, columns: [Text]) -> Text? {
-  var header = csv.reader(sheet, separator), seen = Set<Text>(), changes = List<csv.Change>()
-  if not header.next() { return none }
+  var header = csv.reader(sheet, separator), changes = List<csv.Change>()
+  if not header.next() or Set.of(header.row).size == header.row.size { return none }
   for at, name in header.row {
-    if not seen.add(name) and not columns.has(name.trim()) {
-      changes.push(:set(header.row_number, at, ""))
-    }
+    if not columns.has(name.trim()) { changes.push(:set(header.row_number, at, "{at} {name}")) }
   }
 
-  if changes.is_empty() { return none }
   csv.with_changes(sheet, csv.Writer.for_programs(separator), changes) catch csv.MissingRow(_) {
     panic("the header row was just read")
   }
