@@ -81,7 +81,7 @@ These hold for every invoice that `bill` returns:
 These say when there is an invoice:
 - `bill` refuses a repeated broadcast, an unknown placement, an appearance with no audience figure, and a match whose lines and bonus come to more than R$ 92,233,720,368,547,758.07. It bills every other match.
 - A realistic match is never too large. That covers up to 20 broadcasts of six hours and 200 million viewers each, 100 placements at R$ 10,000, weights of 10 and a bonus of R$ 1 billion.
-- If a record is split into two that adjoin, the invoice is the same. A split never turns an invoice into a refusal, or a refusal into an invoice.
+- The invoice is the same however each broadcast's records are split into adjoining ones, ordered or repeated. None of that turns an invoice into a refusal, or a refusal into an invoice.
 - `bill` always ends. The library's own indexes and arithmetic never go out of range, apart from one sum that's checked at run time.
 
 Once a row of the appearances sheet has been parsed, it's added unchanged to the broadcast that it names if it's the sponsor's, and changes no broadcast if it isn't. It's refused only if it doesn't end after its start, or is the sponsor's and names no known broadcast. That proof covers one row. The loop over the rows, and the list of names that it looks in, are only tested.
@@ -97,7 +97,6 @@ The proofs take Stet's own packages as correct, including its big integers and i
 - That the files give `bill` the right rate card, contract and audiences, every one of the sponsor's rows in the right broadcast, and none of another sponsor's. Generated matches are written as files, with rivals' rows, near-miss names and various layouts. Their invoices are compared with a separate, slow model, on generated rate cards and bonuses.
 - That a bad row, or a missing or repeated minute, stops the invoice wherever it is in a sheet.
 - That an amount of money is read as it was written, or refused. Generated amounts are tried in every field, with and without separators.
-- That repeating the records, or changing their order, changes nothing.
 - Which mistake a refusal names, and its wording.
 - Printing the invoice, apart from the Outranked number, and all that the command does.
 - That a new project can add the library. A script follows the steps above.

@@ -1,5 +1,5 @@
 // The proof that splitting a continuous appearance into adjoining records never changes an invoice,
-// or whether there is one. It covers one cut, and so any number of them, made one after another.
+// or whether there is one. Nor does any other way to cut, order or repeat a broadcast's records.
 part of billing
 
 spec fn are_halves(whole: Appearance, first: Appearance, second: Appearance) -> Bool {
@@ -65,28 +65,136 @@ pub proof fn splitting_keeps_the_invoice(
     after == before
   }
 
-  if is_billable(card, whole) { splitting_keeps_all_usages(card, whole, split, changed, at) }
+  only_what_was_shown_matters(card, contract, whole, split, match_result)
 }
 
-proof fn splitting_keeps_all_usages(
+// Says that whatever a record of `these` shows in a second, one of `those` shows too.
+spec fn is_covered(these: [Appearance], those: [Appearance]) -> Bool {
+  every record in these {
+    every second in record.start..record.end {
+      any other in those {
+        shows(other, record.placement, second) and other.look == record.look
+      }
+    }
+  }
+}
+
+// Says that the two differ only in how their records are cut, ordered or repeated.
+spec fn shows_the_same(first: Broadcast, second: Broadcast) -> Bool {
+  first.name == second.name
+    and first.audience == second.audience
+    and is_covered(first.appearances, second.appearances)
+    and is_covered(second.appearances, first.appearances)
+}
+
+spec fn all_show_the_same(first: [Broadcast], second: [Broadcast]) -> Bool {
+  first.size == second.size and every at in 0..first.size { shows_the_same(first[at], second[at]) }
+}
+
+pub proof fn only_what_was_shown_matters(
   card: RateCard,
-  whole: [Broadcast],
-  split: [Broadcast],
-  changed: Int,
-  at: Int,
+  contract: Contract,
+  first: [Broadcast],
+  second: [Broadcast],
+  match_result: MatchResult,
 ) {
-  require is_split(whole, split, changed, at), is_billable(card, whole), is_billable(card, split)
-  claim if meter_all(card, whole) returns before and meter_all(card, split) returns after {
-    identical(after, before)
+  require all_show_the_same(first, second)
+  claim is_billable(card, second) == is_billable(card, first)
+  claim if outcome(card, contract, first, match_result) returns before
+      and outcome(card, contract, second, match_result) returns after {
+    after == before
   }
 
-  splitting_keeps_the_usage(card, whole[changed], split[changed], at)
+  if is_billable(card, first) { stays_billable(card, first, second) }
+  if is_billable(card, second) { stays_billable(card, second, first) }
+  if is_billable(card, first) { same_usages(card, first, second) }
 }
 
-proof fn splitting_keeps_the_usage(card: RateCard, whole: Broadcast, split: Broadcast, at: Int) {
-  require is_split_broadcast(whole, split, at)
-  require whole.has_audience_throughout(), split.has_audience_throughout()
-  claim if meter(card, whole) returns before and meter(card, split) returns after {
+proof fn stays_billable(card: RateCard, first: [Broadcast], second: [Broadcast]) {
+  require all_show_the_same(first, second), is_billable(card, first)
+  claim is_billable(card, second)
+
+  prove every at, broadcast in second {
+    every record in broadcast.appearances {
+      any other in first[at].appearances { shows(other, record.placement, record.end - 1) }
+    }
+  }
+}
+
+proof fn same_usages(card: RateCard, first: [Broadcast], second: [Broadcast]) {
+  require all_show_the_same(first, second), is_billable(card, first), is_billable(card, second)
+  claim if meter_all(card, first) returns before and meter_all(card, second) returns after {
     identical(after, before)
   }
+
+  prove every at in 0..first.size {
+    if meter(card, first[at]) returns before and meter(card, second[at]) returns after {
+      identical(after, before)
+    }
+  } by {
+    same_usage(card, first[at], second[at])
+  }
+}
+
+proof fn same_usage(card: RateCard, first: Broadcast, second: Broadcast) {
+  require shows_the_same(first, second)
+  require first.has_audience_throughout(), second.has_audience_throughout()
+  claim if meter(card, first) returns before and meter(card, second) returns after {
+    identical(after, before)
+  }
+
+  same_timeline(card, first, second)
+}
+
+proof fn same_timeline(card: RateCard, first: Broadcast, second: Broadcast) {
+  require shows_the_same(first, second)
+  require first.has_audience_throughout(), second.has_audience_throughout()
+  claim if timeline(card, first) returns before and timeline(card, second) returns after {
+    identical(after, before)
+  }
+
+  if timeline(card, first) returns before and timeline(card, second) returns after {
+    prove every at, placement in card.placements { identical(after.seen[at], before.seen[at]) } by {
+      same_track(card, first, second, placement.name, before.seen[at], after.seen[at])
+    }
+
+    prove identical(after.seen, before.seen)
+  }
+}
+
+proof fn same_track(
+  card: RateCard,
+  first: Broadcast,
+  second: Broadcast,
+  placement: Str,
+  before: [CombinedWeight?],
+  after: [CombinedWeight?],
+) {
+  require shows_the_same(first, second), after.size == before.size
+  require every at, weight in before {
+    is_best_weight(weight, card, first.appearances, placement, at)
+  }
+
+  require every at, weight in after {
+    is_best_weight(weight, card, second.appearances, placement, at)
+  }
+
+  claim identical(after, before)
+
+  prove every at in 0..before.size { after[at] == before[at] } by {
+    stays_best(before[at], card, first.appearances, second.appearances, placement, at)
+  }
+}
+
+proof fn stays_best(
+  weight: CombinedWeight?,
+  card: RateCard,
+  these: [Appearance],
+  those: [Appearance],
+  placement: Str,
+  second: Int,
+) {
+  require is_covered(these, those), is_covered(those, these)
+  require is_best_weight(weight, card, these, placement, second)
+  claim is_best_weight(weight, card, those, placement, second)
 }
