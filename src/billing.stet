@@ -8,9 +8,9 @@ import ./broadcasts { Broadcast, Usage, audience_charged, meter, timeline }
 import ./charges { Charge }
 import ./contracts { Contract, MatchResult }
 import ./money { Amount, Brl }
-import ./rate_card { CombinedWeight, Count, Look, Placement, RateCard, full_weight }
+import ./rate_card { Count, Look, Placement, RateCard, full_weight }
 import ./timecode { Timecode }
-import ./tracks { Appearance, is_best_weight, shows }
+import ./tracks { Appearance, shows }
 
 pub data Line {
   placement: Text,

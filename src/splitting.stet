@@ -105,9 +105,10 @@ pub proof fn only_what_was_shown_matters(
     after == before
   }
 
-  if is_billable(card, first) { stays_billable(card, first, second) }
-  if is_billable(card, second) { stays_billable(card, second, first) }
-  if is_billable(card, first) { same_usages(card, first, second) }
+  if is_billable(card, first) {
+    stays_billable(card, first, second)
+    same_usages(card, first, second)
+  }
 }
 
 proof fn stays_billable(card: RateCard, first: [Broadcast], second: [Broadcast]) {
@@ -152,49 +153,4 @@ proof fn same_timeline(card: RateCard, first: Broadcast, second: Broadcast) {
   claim if timeline(card, first) returns before and timeline(card, second) returns after {
     identical(after, before)
   }
-
-  if timeline(card, first) returns before and timeline(card, second) returns after {
-    prove every at, placement in card.placements { identical(after.seen[at], before.seen[at]) } by {
-      same_track(card, first, second, placement.name, before.seen[at], after.seen[at])
-    }
-
-    prove identical(after.seen, before.seen)
-  }
-}
-
-proof fn same_track(
-  card: RateCard,
-  first: Broadcast,
-  second: Broadcast,
-  placement: Str,
-  before: [CombinedWeight?],
-  after: [CombinedWeight?],
-) {
-  require shows_the_same(first, second), after.size == before.size
-  require every at, weight in before {
-    is_best_weight(weight, card, first.appearances, placement, at)
-  }
-
-  require every at, weight in after {
-    is_best_weight(weight, card, second.appearances, placement, at)
-  }
-
-  claim identical(after, before)
-
-  prove every at in 0..before.size { after[at] == before[at] } by {
-    stays_best(before[at], card, first.appearances, second.appearances, placement, at)
-  }
-}
-
-proof fn stays_best(
-  weight: CombinedWeight?,
-  card: RateCard,
-  these: [Appearance],
-  those: [Appearance],
-  placement: Str,
-  second: Int,
-) {
-  require is_covered(these, those), is_covered(those, these)
-  require is_best_weight(weight, card, these, placement, second)
-  claim is_best_weight(weight, card, those, placement, second)
 }
