@@ -148,3 +148,8 @@ test "a repeated heading of two lines doesn't shift the line numbers" {
   sheet = "broadcast,minute,viewers,\"a\nb\",\"a\nb\"\nTV,0,5,,\nTV,0,6,,\n"
   expect read_audience(sheet) fails SheetError.repeated_minute(5, _, _)
 }
+
+test "a heading isn't taken for a hidden row unless the header is whole without it" {
+  sheet = "note;broadcast;source;\" ;1;1\na\";minute;viewers\n;TV;;;0;5\n"
+  expect read_audience(sheet) == [Broadcast { name: "TV", audience: [5], appearances: [] }]
+}
