@@ -114,3 +114,9 @@ test "a refusal names the line that its row starts on, whatever the extra column
   line = before.count("\n") + 1
   expect sponsor_invoice.read_audience(before + row) fails SheetError.repeated_minute(line, "TV", 0)
 }
+
+test "a heading's first line is never taken for a row" (column: Column, numbers: Few) {
+  first_line = "1{column.separator()}".repeat(numbers) + "1"
+  expect column.read_with(["\"{first_line}\nnotes\"", "", "", "", ""])
+    == read_both(audience, appearances)
+}
