@@ -160,13 +160,13 @@ fn each_row<Row: csv.Csv + Owned, E>(sheet: Str, handle: fn(Int, Row) fails E) {
     if not has_column(reader.names, column) { fail SheetError.missing_column(column) }
   }
 
-  if rows_within<Row>(reader.names, reader.names, separator) > 0 {
+  if hides_a_row<Row>(reader.names, reader.names, separator) {
     fail SheetError.hidden_row(reader.line)
   }
 
   while reader.next() {
     if reader.row.all(cell => cell.is_blank()) { continue }
-    if rows_within<Row>(reader.row, reader.names, separator) > 1 {
+    if hides_a_row<Row>(reader.row, reader.names, separator) {
       fail SheetError.hidden_row(reader.line)
     }
 
@@ -196,14 +196,13 @@ fn record_options(separator: csv.Separator) -> csv.RecordOptions {
 }
 
 // To CSV, two stray quotes, such as ditto marks, make one cell of all that's between them. This
-// takes the quotes around a cell of several lines as plain text, and counts the lines that are then
-// valid rows. It returns the highest count of any such cell.
-fn rows_within<Row: csv.Csv + Owned>(
+// takes the quotes around a cell of several lines as plain text, and says whether they had joined
+// a valid row to the header or to another row.
+fn hides_a_row<Row: csv.Csv + Owned>(
   cells: [Text],
   headings: [Text],
   separator: csv.Separator,
-) -> Int {
-  var most = 0
+) -> Bool {
   for at, cell in cells {
     if not cell.has('\n') { continue }
 
@@ -214,10 +213,12 @@ fn rows_within<Row: csv.Csv + Owned>(
       before + lines[number].split(separator).map(part => "{part}") + after
     })
 
-    most = max(most, rows.count(row => is_valid_row<Row>(row, headings, separator)))
+    starts_with_header = csv.column_names<Row>().all(column => has_column(rows[0], column))
+    valid_rows = rows.count(row => is_valid_row<Row>(row, headings, separator))
+    if valid_rows > (if starts_with_header { 0 } else { 1 }) { return true }
   }
 
-  most
+  false
 }
 
 fn is_valid_row<Row: csv.Csv + Owned>(
