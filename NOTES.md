@@ -1,7 +1,9 @@
 # Notes
 
 ## Open questions
-None.
+1. Should a near miss of the sponsor's name stop the invoice? Today a row with a missing accent, or a doubled or no-break space inside the name, is another sponsor's. The command names it on standard error, and prints a lower fee. It could refuse such a row, or count it.
+2. Should staff state each broadcast's length? Today it comes from the audience rows, so missing last minutes only show if one of the sponsor's records reaches them. The fee is the same otherwise.
+3. Should an Invoice that a caller builds, or reads from JSON, have to add up? Today only its lines' seconds are checked, and its amounts are printed as given.
 
 ## Rules that must always hold
 1. A sponsor pays at most once for each second of each broadcast, at its most valuable visible placement.
@@ -9,7 +11,7 @@ None.
 3. An appearance that's still under the minimum length after joining earns nothing.
 4. Splitting a continuous appearance into adjoining records never changes the fee.
 5. The fee is never under the contract's floor or over its cap.
-6. The invoice adds up to the centavo: its placements, its bonus and its adjustment make the fee.
+6. An invoice from `bill` adds up to the centavo: its placements, its bonus and its adjustment make the fee.
 7. An amount of money is read as it was written, or refused. One with a thousands separator never reaches an invoice.
 8. A line's glimpse, outranked and billed seconds add up to its seconds on screen, and none is negative.
 
@@ -28,10 +30,10 @@ None.
 - A caller can't make a Line whose seconds don't add up. Reading one from JSON is refused, and building one panics.
 - In the sheets, a sponsor's or a broadcast's name matches whatever its case, but its accents count. A placement's name has to match the rate card exactly, once the spaces around its cell are dropped.
 - `bill` refuses two broadcasts whose names a sheet would take for one. A rate card is refused if two placements' names differ only in the spaces around them.
-- No invoice is made if a minute's audience is missing or repeated, or if one of the sponsor's records has an unknown broadcast or placement, or outlasts the audience figures. Another sponsor's rows only have to be well formed.
+- No invoice is made if a minute's audience is repeated, or missing before that broadcast's last, or if one of the sponsor's records has an unknown broadcast or placement, or outlasts the audience figures. Another sponsor's rows only have to be well formed.
 - A rate, floor, cap or bonus with more than two digits after the point is refused with its field's name. That holds if they're zeros, if it's in quotes or has an exponent (`1.200e4`), and if it's the bonus for another result.
 - Without quotes, `12.000,00` and `1.200.000` aren't JSON, so the refusal gives their position in the file and not their field.
-- A count with a thousands separator is refused, and so is an unknown field in a JSON file. Extra columns in a sheet are ignored, even if they share a heading. A column that's read can't be repeated.
+- A count in a sheet may be written as `2.0`. One with a thousands separator is refused, and so is an unknown field in a JSON file. Extra columns in a sheet are ignored, even if they share a heading. A column that's read can't be repeated.
 - A quoted cell can have several lines, but the sheet is refused if its quotes join a valid row to another or to the header, as two ditto marks would.
 - A sponsor with no appearances gets an invoice for its bonus or its floor, and the command warns of it.
 - A weight is 0 to 100, with up to four decimal places. A screen percent has up to two. Both may end in more zeros, so `1.000` is 1.

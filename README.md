@@ -79,7 +79,7 @@ These hold for every invoice that `bill` returns:
 - The lines, the bonus and the adjustment add up to the fee. It's between the floor and the cap, and is only ever adjusted to one of them.
 
 These say when there is an invoice:
-- `bill` refuses a repeated broadcast, an unknown placement, an appearance with no audience figure, and a match whose lines and bonus come to more than R$ 92,233,720,368,547,758.07. It bills every other match.
+- `bill` refuses a repeated broadcast (even as `TV` and `tv`), an unknown placement, an appearance with no audience figure, and a match whose lines and bonus come to more than R$ 92,233,720,368,547,758.07. It bills every other match.
 - A realistic match is never too large. That covers up to 20 broadcasts of six hours and 200 million viewers each, 100 placements at R$ 10,000, weights of 10 and a bonus of R$ 1 billion.
 - The invoice is the same however each broadcast's records are split into adjoining ones, ordered or repeated. None of that turns an invoice into a refusal, or a refusal into an invoice.
 - `bill` always ends. The library's own indexes and arithmetic never go out of range, apart from one sum that's checked at run time.
@@ -95,7 +95,8 @@ The proofs take Stet's own packages as correct, including its big integers and i
 
 ## What's only tested
 - That the files give `bill` the right rate card, contract and audiences, every one of the sponsor's rows in the right broadcast, and none of another sponsor's. Generated matches are written as files, with rivals' rows, near-miss names and various layouts. Their invoices are compared with a separate, slow model, on generated rate cards and bonuses.
-- That a bad row, or a missing or repeated minute, stops the invoice wherever it is in a sheet.
+- That a bad row, or a skipped or repeated minute, stops the invoice wherever it is in a sheet.
+- That an extra column never changes what's read, and that stray quotes can't join one valid row to another. They can still hide a row that's also malformed.
 - That an amount of money is read as it was written, or refused. Generated amounts are tried in every field, with and without separators.
 - Which mistake a refusal names, and its wording.
 - Printing the invoice, apart from the Outranked number, and all that the command does.
