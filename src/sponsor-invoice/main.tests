@@ -188,3 +188,83 @@ test "an invoice that can't be written exits with 3" with scenarios {
     expect process.wait_for_exit(1m) == 3
   })
 }
+
+// Changes one line of the appearances. The header is line 1.
+fn replace_on_line(number: Int, before: Str, after: Str) {
+  sheet = read_file("appearances") else panic("the example has this file")
+  var lines = sheet.lines().map(line => "{line}\n")
+  lines[number - 1] = lines[number - 1].replace(before, after)
+  write_file("appearances", lines.join(""))
+}
+
+fn expect_refusal(message: Str) {
+  expect run_command("{inputs} --result win")
+    == CommandResult { exit_code: 1, stderr: "sponsor-invoice: {message}\n" }
+}
+
+fn near_miss(line: Int, in_sheet: Str, in_contract: Str = "Café Aurora") -> Text {
+  "appearances: line {line}: the sponsor \"{in_sheet}\" nearly matches the contract's \"{in_contract}\""
+}
+
+test "a near miss of the sponsor's name is refused, with both spellings" with scenarios {
+  (typed, shown) = each(
+    ("Cafe Aurora", "Cafe Aurora"),
+    ("Café  Aurora", "Café  Aurora"),
+    ("CaféAurora", "CaféAurora"),
+    ("CAFE-AURORA", "CAFE-AURORA"),
+    ("Café Aurora.", "Café Aurora."),
+    ("Café\u{a0}Aurora", "Café<U+00A0>Aurora"),
+    ("Café Aurora\u{200b}", "Café Aurora<U+200B>"),
+  )
+  with_example(() => {
+    replace_on_line(2, "Café Aurora", typed)
+    expect_refusal(near_miss(2, shown))
+  })
+}
+
+test "the first near miss is named, even if it's only a glimpse" with scenarios {
+  with_example(() => {
+    for line in [6, 9] { replace_on_line(line, "Café", "Cafe") }
+    expect_refusal(near_miss(6, "Cafe Aurora"))
+  })
+}
+
+test "a near miss is refused if the slip is in the contract" with scenarios {
+  (typed, shown) = each(("Cafe Aurora", "Cafe Aurora"), ("Café\u{a0}Aurora", "Café<U+00A0>Aurora"))
+  with_example(() => {
+    replace_in("contract", "Café Aurora", typed)
+    expect_refusal(near_miss(2, "Café Aurora", shown))
+  })
+}
+
+test "a caller of the library is refused a near miss too" {
+  audiences = sponsor_invoice.read_audience(audience)
+  expect sponsor_invoice.read_appearances(appearances, "Cafe Aurora", audiences) fails _
+}
+
+test "the sponsor's name matches in capitals, or with a combining accent" with scenarios {
+  typed = each("CAFÉ AURORA", "Cafe\u{301} Aurora")
+  with_example(() => {
+    replace_on_line(2, "Café Aurora", typed)
+    expect_rows([("Exposure", "R$ 9.910,00"), ("Fee", "R$ 12.000,00")])
+  })
+}
+
+test "other sponsors' names aren't compared with each other" with scenarios {
+  with_example(() => {
+    write_file("appearances", appearances + "TV,Banco Ipe,LED board,1:10,1:20,2,center,0\n")
+    expect_rows([("Exposure", "R$ 9.910,00"), ("Fee", "R$ 12.000,00")])
+    expect run_command("{inputs} --result win").stderr
+      == left_out + "sponsor-invoice: left out the rows for \"Banco Ipe\"\n"
+  })
+}
+
+test "a name with other letters or digits is left out, and named" with scenarios {
+  typed = each("Café Aurora 2", "Café Aurroa")
+  with_example(() => {
+    replace_on_line(2, "Café Aurora", typed)
+    expect_rows([("Exposure", "R$ 7.270,00"), ("Fee", "R$ 10.270,00")])
+    expect run_command("{inputs} --result win").stderr
+      == "sponsor-invoice: left out the rows for \"{typed}\"\n{left_out}"
+  })
+}
