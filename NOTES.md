@@ -1,9 +1,8 @@
 # Notes
 
 ## Open questions
-1. Should a near miss of the sponsor's name stop the invoice? Today a row with a missing accent, or a doubled or no-break space inside the name, is another sponsor's. The command names it on standard error, and prints a lower fee. It could refuse such a row, or count it.
-2. Should staff state each broadcast's length? Today it comes from the audience rows, so missing last minutes only show if one of the sponsor's records reaches them. The fee is the same otherwise.
-3. Should an Invoice that a caller builds, or reads from JSON, have to add up? Today only its lines' seconds are checked, and its amounts are printed as given.
+1. Should staff state each broadcast's length? Today it comes from the audience rows, so missing last minutes only show if one of the sponsor's records reaches them. The fee is the same otherwise.
+2. Should an Invoice that a caller builds, or reads from JSON, have to add up? Today only its lines' seconds are checked, and its amounts are printed as given.
 
 ## Rules that must always hold
 1. A sponsor pays at most once for each second of each broadcast, at its most valuable visible placement.
@@ -14,6 +13,7 @@
 6. An invoice from `bill` adds up to the centavo: its placements, its bonus and its adjustment make the fee.
 7. An amount of money is read as it was written, or refused. One with a thousands separator never reaches an invoice.
 8. A line's glimpse, outranked and billed seconds add up to its seconds on screen, and none is negative.
+9. A row whose sponsor differs from the contract's only in case, accents, spacing or punctuation is counted, or stops the invoice. It's never left out.
 
 ## Other rules
 - The seconds of a joined interruption count toward the minimum length, but aren't billed.
@@ -29,6 +29,7 @@
 - Every placement on the rate card has a line, even if it earned nothing.
 - A caller can't make a Line whose seconds don't add up. Reading one from JSON is refused, and building one panics.
 - In the sheets, a sponsor's or a broadcast's name matches whatever its case, but its accents count. A placement's name has to match the rate card exactly, once the spaces around its cell are dropped.
+- In a near miss, letters and digits are those of any script, including º and ². A stroke counts as an accent, so ø is o, and æ counts as ae.
 - `bill` refuses two broadcasts whose names a sheet would take for one. A rate card is refused if two placements' names differ only in the spaces around them.
 - No invoice is made if a minute's audience is repeated, or missing before that broadcast's last, or if one of the sponsor's records has an unknown broadcast or placement, or outlasts the audience figures. Another sponsor's rows only have to be well formed.
 - A rate, floor, cap or bonus with more than two digits after the point is refused with its field's name. That holds if they're zeros, if it's in quotes or has an exponent (`1.200e4`), and if it's the bonus for another result.

@@ -44,6 +44,10 @@ Write an amount of money with no thousands separator and at most two digits afte
 
 Files are UTF-8. A sheet can use commas, or semicolons with decimal commas. The appearances can cover all the sponsors: the command names those that it left out on standard error, so look there for a misspelling.
 
+A row's sponsor matches the contract's whatever its case. One that doesn't match, but has the same letters and digits in the same order, apart from case and accents, is a near miss, as `Cafe Aurora` and `CAFÉ-AURORA` are. The sheet is then refused, with the first such line and both spellings. An invisible character is shown by its code, as in `Café<U+00A0>Aurora`. A name with no letter or digit is never a near miss. There are two limits:
+- A wrong letter isn't caught. `Café Aurroa` is left out as another sponsor.
+- Two real sponsors need names that differ in a letter or a digit.
+
 ## The library
 Add it from your own project's top folder, where DIR is the folder that has this README:
 
@@ -84,7 +88,7 @@ These say when there is an invoice:
 - The invoice is the same however each broadcast's records are split into adjoining ones, ordered or repeated. None of that turns an invoice into a refusal, or a refusal into an invoice.
 - `bill` always ends. The library's own indexes and arithmetic never go out of range, apart from one sum that's checked at run time.
 
-Once a row of the appearances sheet has been parsed, it's added unchanged to the broadcast that it names if it's the sponsor's, and changes no broadcast if it isn't. It's refused only if it doesn't end after its start, or is the sponsor's and names no known broadcast. That proof covers one row. The loop over the rows, and the list of names that it looks in, are only tested.
+Once a row of the appearances sheet has been parsed, it's added unchanged to the broadcast that it names if it's the sponsor's, and changes no broadcast if it isn't. That step refuses it only if it doesn't end after its start, or is the sponsor's and names no known broadcast. The proof covers one row. The loop over the rows, the list of names that it looks in, and the check for a near miss that comes next are only tested.
 
 The proofs take Stet's own packages as correct, including its big integers and its comparison of names. They assume that memory doesn't run out, and say nothing about a call that panics.
 
@@ -94,7 +98,8 @@ The proofs take Stet's own packages as correct, including its big integers and i
 - That a value which a caller builds is valid for its type, such as an Appearance that ends after its start, or a Line whose seconds add up. The readers refuse a bad value, and building one panics.
 
 ## What's only tested
-- That the files give `bill` the right rate card, contract and audiences, every one of the sponsor's rows in the right broadcast, and none of another sponsor's. Generated matches are written as files, with rivals' rows, near-miss names and various layouts. Their invoices are compared with a separate, slow model, on generated rate cards and bonuses.
+- That the files give `bill` the right rate card, contract and audiences, every one of the sponsor's rows in the right broadcast, and none of another sponsor's. Generated matches are written as files, with rivals' rows, similar names and various layouts. Their invoices are compared with a separate, slow model, on generated rate cards and bonuses.
+- That a near miss of the sponsor's name is never left out, and that no other name is refused as one. Generated names are typed in many ways, and each Unicode character is tried.
 - That a bad row, or a skipped or repeated minute, stops the invoice wherever it is in a sheet.
 - That an extra column never changes what's read, and that stray quotes can't join one valid row to another. They can still hide a row that's also malformed.
 - That an amount of money is read as it was written, or refused. Generated amounts are tried in every field, with and without separators.

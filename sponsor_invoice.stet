@@ -59,8 +59,9 @@ pub fn read_audience(sheet: Str) -> List<Broadcast>
   sheets.read_audience(sheet)
 }
 
-// Reads the appearances from CSV, and adds the sponsor's to what `read_audience` returned. Show the
-// result's `other_sponsors` to the user, since a misspelling of this one would be among them.
+// Reads the appearances from CSV, and adds the sponsor's to what `read_audience` returned. A name
+// that doesn't match the sponsor's, but has the same letters and digits, is refused. Show the
+// result's `other_sponsors` to the user, since a name with a wrong letter would be among them.
 pub fn read_appearances(sheet: Str, sponsor: Str, take audiences: List<Broadcast>) -> SponsorLog
     fails SheetError | csv.ParseError | csv.RecordError {
   sheets.read_appearances(sheet, sponsor, audiences)

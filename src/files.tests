@@ -7,7 +7,7 @@ import ./matches { Shot, Terms, feed_names, place_names, sponsor }
 import ./model { model }
 import ./samples
 
-const rivals: List<Text> = ["Cafe Sol", "Café Sol 2", "Café", "Aurora"]
+const rivals: List<Text> = ["Café Sal", "Café Sol 2", "Café", "Aurora"]
 
 type Rival = Int where 0 <= it <= 3
 type NotesColumns = Int where 0 <= it <= 2

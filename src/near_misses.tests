@@ -1,7 +1,7 @@
 // Draws a name's letters and digits, and types them in one way for the contract and in another for
 // the sheet. Only a different letter or digit may get a row left out.
 import csv
-import sponsor_invoice { SheetError, SponsorLog }
+import sponsor_invoice { SponsorLog }
 import unicode
 
 // Each has the ways to type one letter or digit.

@@ -2,6 +2,7 @@
 import csv
 import unicode
 import ./broadcasts { Broadcast }
+import ./names
 import ./rate_card { Count, Look, Name, Percent, Position }
 import ./timecode { Timecode }
 import ./tracks { Appearance }
@@ -30,6 +31,7 @@ pub type SheetError =
   | unknown_broadcast(line: Int, broadcast: Text)
   | ends_too_soon(line: Int)
   | hidden_row(line: Int)
+  | near_miss(line: Int, in_sheet: Text, in_contract: Text)
 
 pub SheetError is Shown {
   fn text(self) -> Text {
@@ -41,6 +43,9 @@ pub SheetError is Shown {
       :unknown_broadcast(line, broadcast) => "line {line}: {broadcast} has no audience figures"
       :ends_too_soon(line) => "line {line}: the end has to be after the start"
       :hidden_row(line) => "line {line}: a quote opens here, and takes a later row into its cell"
+      :near_miss(line, in_sheet, in_contract) =>
+        "line {line}: the sponsor {names.spelled_out(in_sheet)} nearly matches the contract's "
+          + names.spelled_out(in_contract)
     }
   }
 }
@@ -73,22 +78,31 @@ fn Figures.broadcast(self) -> Broadcast {
   Broadcast { name: @name, audience, appearances: [] }
 }
 
-// `other_sponsors` has the names in the rows that were left out. Show them to the user, since a
-// misspelling of this sponsor's name would be among them.
+// `other_sponsors` has the names in the rows that were left out. Show them to the user, since this
+// sponsor's name with a wrong letter would be among them.
 pub data SponsorLog { broadcasts: List<Broadcast>, other_sponsors: List<Text> }
 
 // Adds the sponsor's rows to the broadcasts that `read_audience` returned.
 pub fn read_appearances(sheet: Str, sponsor: Str, take broadcasts: List<Broadcast>) -> SponsorLog {
   var other_sponsors = Set<Text>()
   sponsor_key = unicode.name_key(sponsor)
+  sponsor_letters = names.letters_and_digits(sponsor)
   broadcast_keys = broadcasts.map(broadcast => unicode.name_key(broadcast.name))
   each_row<AppearanceRow, SheetError>(sheet, (line, row) => {
-    if not add_row(edit broadcasts, broadcast_keys, sponsor_key, line, row) {
-      _ = other_sponsors.add(row.sponsor)
+    if add_row(edit broadcasts, broadcast_keys, sponsor_key, line, row) { return }
+
+    is_new = other_sponsors.add(row.sponsor)
+    if is_new and is_near_miss(row.sponsor, sponsor_letters) {
+      fail SheetError.near_miss(line, row.sponsor, sponsor)
     }
   })
 
   SponsorLog { broadcasts, other_sponsors: other_sponsors.keys() }
+}
+
+// Says whether a name that doesn't match the sponsor's is too like it to be left out.
+fn is_near_miss(name: Str, sponsor_letters: Str) -> Bool {
+  not sponsor_letters.is_empty() and names.letters_and_digits(name) == sponsor_letters
 }
 
 spec fn is_record_of(appearance: Appearance, row: AppearanceRow) -> Bool {

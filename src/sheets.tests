@@ -50,8 +50,8 @@ test "only the sponsor's rows are kept, whatever their case" {
 }
 
 test "each name that was left out is reported once" {
-  rows = ["Aurora", "Café Sol", "Cafe Sol", "Aurora"].map(name => "TV,{name},shirt,0,9,2,center,0")
-  expect log_in(appearance_header + rows.join("\n")).other_sponsors == ["Aurora", "Cafe Sol"]
+  rows = ["Aurora", "Café Sol", "Café Sal", "Aurora"].map(name => "TV,{name},shirt,0,9,2,center,0")
+  expect log_in(appearance_header + rows.join("\n")).other_sponsors == ["Aurora", "Café Sal"]
 }
 
 test "a Brazilian spreadsheet's export is read" {

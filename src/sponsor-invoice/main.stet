@@ -38,7 +38,7 @@ fn run(options: Options) {
     fail Failure.bad_input("{problem}")
   }
 
-  // A misspelled sponsor still makes a valid invoice, so only the user can catch it.
+  // A name with a wrong letter still makes a valid invoice, so only the user can catch it.
   for name in log.other_sponsors { Log.line("sponsor-invoice: left out the rows for {name}") }
   if log.broadcasts.all(broadcast => broadcast.appearances.is_empty()) {
     Log.line("sponsor-invoice: warning: no appearance is for {contract.sponsor}")

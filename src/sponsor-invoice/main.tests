@@ -239,7 +239,11 @@ test "a near miss is refused if the slip is in the contract" with scenarios {
 
 test "a caller of the library is refused a near miss too" {
   audiences = sponsor_invoice.read_audience(audience)
-  expect sponsor_invoice.read_appearances(appearances, "Cafe Aurora", audiences) fails _
+  expect sponsor_invoice.read_appearances(
+    appearances,
+    "Cafe Aurora",
+    audiences,
+  ) fails sponsor_invoice.SheetError.near_miss(2, "Café Aurora", "Cafe Aurora")
 }
 
 test "the sponsor's name matches in capitals, or with a combining accent" with scenarios {
