@@ -272,3 +272,47 @@ test "a name with other letters or digits is left out, and named" with scenarios
       == "sponsor-invoice: left out the rows for \"{typed}\"\n{left_out}"
   })
 }
+
+// Adds a last column to the appearances, which is empty but for these lines.
+fn add_notes(numbers: [Int], note: Str) {
+  var sheet = ""
+  for at, line in appearances.lines() {
+    cell = if at == 0 { "notes" } else if numbers.has(at + 1) { note } else { "" }
+    sheet += "{line},{cell}\n"
+  }
+
+  write_file("appearances", sheet)
+}
+
+const hidden_row = "a quote opens here, and takes a later row into its cell"
+
+test "two ditto marks don't hide an appearance that has a typo" with scenarios {
+  typo = each("centre,0", "center,")
+  with_example(() => {
+    add_notes([4, 5], "\"")
+    replace_on_line(5, "center,0", typo)
+    expect_refusal("appearances: line 4: {hidden_row}")
+  })
+}
+
+test "two ditto marks don't hide a minute that has a typo" with scenarios {
+  sheet = """
+    broadcast,minute,notes,viewers
+    TV,0,,2000000
+    TV,1,,2400000
+    TV,2,",3000000
+    TV,3x,",100
+    Stream,0,,500000
+    """
+  with_example(() => {
+    write_file("audience", sheet)
+    expect_refusal("audience: line 4: {hidden_row}")
+  })
+}
+
+test "a note of two lines isn't taken for ditto marks" with scenarios {
+  with_example(() => {
+    add_notes([4], "\"replay, slow motion\nchecked twice, by two people\"")
+    expect_rows([("Exposure", "R$ 9.910,00"), ("Fee", "R$ 12.000,00")])
+  })
+}
