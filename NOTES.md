@@ -14,6 +14,7 @@
 7. An amount of money is read as it was written, or refused. One with a thousands separator never reaches an invoice.
 8. A line's glimpse, outranked and billed seconds add up to its seconds on screen, and none is negative.
 9. A row whose sponsor differs from the contract's only in case, accents, spacing or punctuation is counted, or stops the invoice. It's never left out.
+10. Two ditto marks never make a row disappear.
 
 ## Other rules
 - The seconds of a joined interruption count toward the minimum length, but aren't billed.
@@ -35,7 +36,7 @@
 - A rate, floor, cap or bonus with more than two digits after the point is refused with its field's name. That holds if they're zeros, if it's in quotes or has an exponent (`1.200e4`), and if it's the bonus for another result.
 - Without quotes, `12.000,00` and `1.200.000` aren't JSON, so the refusal gives their position in the file and not their field.
 - A count in a sheet may be written as `2.0`. One with a thousands separator is refused, and so is an unknown field in a JSON file. Extra columns in a sheet are ignored, even if they share a heading. A column that's read can't be repeated.
-- A quoted cell can have several lines, but the sheet is refused if its quotes join a valid row to another or to the header, as two ditto marks would.
+- A ditto mark may have spaces beside it, and counts in the header or in a row that's otherwise blank. If the marks leave the sheet invalid as CSV, as with a row of the wrong length, the refusal says that instead.
 - A sponsor with no appearances gets an invoice for its bonus or its floor, and the command warns of it.
 - A weight is 0 to 100, with up to four decimal places. A screen percent has up to two. Both may end in more zeros, so `1.000` is 1.
 - Earnings over about R$ 92 quadrillion are refused, even if there's a cap.

@@ -48,6 +48,8 @@ A row's sponsor matches the contract's whatever its case. One that doesn't match
 - A wrong letter isn't caught. `Café Aurroa` is left out as another sponsor.
 - Two real sponsors need names that differ in a letter or a digit.
 
+A quoted cell can have several lines. But if its opening and closing quotes would each stand alone in a cell, were they plain text, they're ditto marks (`"`), and the sheet is refused whatever those rows hold. Other stray quotes, as in `"replay` on one line and `55"` on a later one, are only caught if they join a valid row to another or to the header. So they can still hide a row if it, or the one that it's joined to, is also malformed.
+
 ## The library
 Add it from your own project's top folder, where DIR is the folder that has this README:
 
@@ -101,7 +103,7 @@ The proofs take Stet's own packages as correct, including its big integers and i
 - That the files give `bill` the right rate card, contract and audiences, every one of the sponsor's rows in the right broadcast, and none of another sponsor's. Generated matches are written as files, with rivals' rows, similar names and various layouts. Their invoices are compared with a separate, slow model, on generated rate cards and bonuses.
 - That a near miss of the sponsor's name is never left out, and that no other name is refused as one. Generated names are typed in many ways, and each Unicode character is tried.
 - That a bad row, or a skipped or repeated minute, stops the invoice wherever it is in a sheet.
-- That an extra column never changes what's read, and that stray quotes can't join one valid row to another. They can still hide a row that's also malformed.
+- That an extra column never changes what's read, that two ditto marks never hide a row, and that other stray quotes can't join one valid row to another.
 - That an amount of money is read as it was written, or refused. Generated amounts are tried in every field, with and without separators.
 - Which mistake a refusal names, and its wording.
 - Printing the invoice, apart from the Outranked number, and all that the command does.

@@ -168,6 +168,10 @@ fn add_row(
 fn each_row<Row: csv.Csv + Owned, E>(sheet: Str, handle: fn(Int, Row) fails E) {
   columns = csv.column_names<Row>()
   separator = find_separator(sheet, columns)
+  var header = csv.reader(sheet, separator)
+  _ = header.next()
+  if has_ditto_marks(header.row, separator) { fail SheetError.hidden_row(header.line) }
+
   mended = without_repeated_extra_headings(sheet, separator, columns)
   var reader = csv.named_reader(if mended is some(text) { text[..] } else { sheet }, separator)
   for column in columns {
@@ -179,6 +183,7 @@ fn each_row<Row: csv.Csv + Owned, E>(sheet: Str, handle: fn(Int, Row) fails E) {
   }
 
   while reader.next() {
+    if has_ditto_marks(reader.row, separator) { fail SheetError.hidden_row(reader.line) }
     if reader.row.all(cell => cell.is_blank()) { continue }
     if hides_a_row<Row>(reader.row, reader.names, separator) {
       fail SheetError.hidden_row(reader.line)
@@ -188,14 +193,18 @@ fn each_row<Row: csv.Csv + Owned, E>(sheet: Str, handle: fn(Int, Row) fails E) {
   }
 }
 
-// Returns the separator that finds most of the columns in the header. Punctuation in an extra
-// column can mislead csv's guess, so that only settles a tie.
+// Returns the separator that finds most of the columns in the header, or else the ditto marks that
+// hide them all. Punctuation in an extra column can mislead csv's guess, so that only settles a
+// tie.
 fn find_separator(sheet: Str, columns: [Text]) -> csv.Separator {
   separators: [csv.Separator; 5] = [csv.guess_separator(sheet), ',', ';', '\t', '|']
   separators.max_by(separator => {
     var header = csv.reader(sheet, separator)
-    _ = header.next() catch _ { return 0 }  // With the wrong separator, quotes are out of place.
-    columns.count(column => has_column(header.row, column))
+
+    // With the wrong separator, quotes are out of place.
+    _ = header.next() catch _ { return (0, false) }
+    found = columns.count(column => has_column(header.row, column))
+    (found, has_ditto_marks(header.row, separator))
   }) else never
 }
 
@@ -209,9 +218,22 @@ fn record_options(separator: csv.Separator) -> csv.RecordOptions {
   }
 }
 
-// To CSV, two stray quotes, such as ditto marks, make one cell of all that's between them. This
-// takes the quotes around a cell of several lines as plain text, and says whether they had joined
-// a valid row to the header or to another row.
+// To CSV, two ditto marks make one cell of all that's between them. This says whether the quotes
+// around a cell of several lines would each stand alone in a cell, were they plain text.
+fn has_ditto_marks(cells: [Text], separator: csv.Separator) -> Bool {
+  cells.any(cell => {
+    if not cell.has('\n') { return false }
+
+    parts = cell.split('\n').list().flat_map(line => line.split(separator).list())
+    parts is [after_opening, .., before_closing]
+      and after_opening.is_blank()
+      and before_closing.is_blank()
+  })
+}
+
+// Other stray quotes can't be told from a note's by where they stand. This takes the quotes around
+// a cell of several lines as plain text, and says whether they had joined a valid row to the header
+// or to another row.
 fn hides_a_row<Row: csv.Csv + Owned>(
   cells: [Text],
   headings: [Text],
