@@ -316,3 +316,14 @@ test "a note of two lines isn't taken for ditto marks" with scenarios {
     expect_rows([("Exposure", "R$ 9.910,00"), ("Fee", "R$ 12.000,00")])
   })
 }
+
+test "empty rows above the header are skipped, and count in line numbers" with scenarios {
+  with_example(() => {
+    write_file("appearances", ",,,,,,,\n{appearances}")
+    write_file("audience", ";;\n;;\n{audience.replace(",", ";")}")
+    expect_rows([("Exposure", "R$ 9.910,00"), ("Fee", "R$ 12.000,00")])
+
+    replace_on_line(3, "Café", "Cafe")
+    expect_refusal(near_miss(3, "Cafe Aurora"))
+  })
+}
