@@ -36,6 +36,7 @@
 - A rate, floor, cap or bonus with more than two digits after the point is refused with its field's name. That holds if they're zeros, if it's in quotes or has an exponent (`1.200e4`), and if it's the bonus for another result.
 - Without quotes, `12.000,00` and `1.200.000` aren't JSON, so the refusal gives their position in the file and not their field.
 - A count in a sheet may be written as `2.0`. One with a thousands separator is refused, and so is an unknown field in a JSON file. Extra columns in a sheet are ignored, even if they share a heading. A column that's read can't be repeated.
+- A blank row above the header can have any separator and any number of cells. Below it, one has to match the header in both, unless its line is empty.
 - A ditto mark may have spaces beside it, and counts in the header or in a row that's otherwise blank. If the marks leave the sheet invalid as CSV, as with a row of the wrong length, the refusal says that instead.
 - A sponsor with no appearances gets an invoice for its bonus or its floor, and the command warns of it.
 - A weight is 0 to 100, with up to four decimal places. A screen percent has up to two. Both may end in more zeros, so `1.000` is 1.

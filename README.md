@@ -42,7 +42,7 @@ Start from the files in example/:
 
 Write an amount of money with no thousands separator and at most two digits after the point, as `12000` or `12000.00`. `12.000` is refused.
 
-Files are UTF-8. A sheet can use commas, or semicolons with decimal commas. The appearances can cover all the sponsors: the command names those that it left out on standard error, so look there for a misspelling.
+Files are UTF-8. A sheet can use commas, or semicolons with decimal commas. Rows of blank cells are skipped, above the header or below it, and still count in line numbers. The appearances can cover all the sponsors: the command names those that it left out on standard error, so look there for a misspelling.
 
 A row's sponsor matches the contract's whatever its case. One that doesn't match, but has the same letters and digits in the same order, apart from case and accents, is a near miss, as `Cafe Aurora` and `CAFÉ-AURORA` are. The sheet is then refused, with the first such line and both spellings. An invisible character is shown by its code, as in `Café<U+00A0>Aurora`. A name with no letter or digit is never a near miss. There are two limits:
 - A wrong letter isn't caught. `Café Aurroa` is left out as another sponsor.
@@ -102,6 +102,7 @@ The proofs take Stet's own packages as correct, including its big integers and i
 ## What's only tested
 - That the files give `bill` the right rate card, contract and audiences, every one of the sponsor's rows in the right broadcast, and none of another sponsor's. Generated matches are written as files, with rivals' rows, similar names and various layouts. Their invoices are compared with a separate, slow model, on generated rate cards and bonuses.
 - That a near miss of the sponsor's name is never left out, and that no other name is refused as one. Generated names are typed in many ways, and each Unicode character is tried.
+- That blank rows never change what's read.
 - That a bad row, or a skipped or repeated minute, stops the invoice wherever it is in a sheet.
 - That an extra column never changes what's read, that two ditto marks never hide a row, and that other stray quotes can't join one valid row to another.
 - That an amount of money is read as it was written, or refused. Generated amounts are tried in every field, with and without separators.

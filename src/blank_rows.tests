@@ -70,3 +70,7 @@ test "ditto marks above the header aren't taken for a blank row" (layout: Layout
     line
   )
 }
+
+test "a blank row above the header needn't have the sheet's separator" {
+  expect read_both(";;\n||\n{audience}", appearances) == read_both(audience, appearances)
+}

@@ -165,7 +165,9 @@ fn add_row(
 }
 
 // Passes on each row that isn't blank, with its line number.
-fn each_row<Row: csv.Csv + Owned, E>(sheet: Str, handle: fn(Int, Row) fails E) {
+fn each_row<Row: csv.Csv + Owned, E>(written: Str, handle: fn(Int, Row) fails E) {
+  emptied = without_leading_blank_rows(written)
+  sheet = if emptied is some(text) { text[..] } else { written }
   columns = csv.column_names<Row>()
   separator = find_separator(sheet, columns)
   var header = csv.reader(sheet, separator)
@@ -184,7 +186,7 @@ fn each_row<Row: csv.Csv + Owned, E>(sheet: Str, handle: fn(Int, Row) fails E) {
 
   while reader.next() {
     if has_ditto_marks(reader.row, separator) { fail SheetError.hidden_row(reader.line) }
-    if reader.row.all(cell => cell.is_blank()) { continue }
+    if is_blank_row(reader.row) { continue }
     if hides_a_row<Row>(reader.row, reader.names, separator) {
       fail SheetError.hidden_row(reader.line)
     }
@@ -193,12 +195,36 @@ fn each_row<Row: csv.Csv + Owned, E>(sheet: Str, handle: fn(Int, Row) fails E) {
   }
 }
 
+const separators: List<csv.Separator> = [',', ';', '\t', '|']
+
+// The reader would take a row of blank cells for the header, so this makes each an empty line,
+// which it skips and still counts. It returns none if there's no such row.
+fn without_leading_blank_rows(sheet: Str) -> Text? {
+  var empty_lines = "", rest = sheet
+  while not rest.is_empty() {
+    (line, after) = rest.cut('\n')
+    if not is_blank_line(line.trim_suffix("\r")) { break }
+    empty_lines += "\n"
+    rest = after else ""
+  }
+
+  if empty_lines.is_empty() { none } else { empty_lines + rest }
+}
+
+fn is_blank_line(line: Str) -> Bool {
+  separators.any(separator => {
+    rows = csv.rows(line, separator) catch _ { return false }
+    rows.all(row => is_blank_row(row))
+  })
+}
+
+fn is_blank_row(cells: [Text]) -> Bool { cells.all(cell => cell.is_blank()) }
+
 // Returns the separator that finds most of the columns in the header, or else the ditto marks that
-// hide them all. Punctuation in an extra column can mislead csv's guess, so that only settles a
-// tie.
+// hide them. Punctuation in an extra column can mislead csv's guess, so that only settles a tie.
 fn find_separator(sheet: Str, columns: [Text]) -> csv.Separator {
-  separators: [csv.Separator; 5] = [csv.guess_separator(sheet), ',', ';', '\t', '|']
-  separators.max_by(separator => {
+  candidates = [csv.guess_separator(sheet)] + separators
+  candidates.max_by(separator => {
     var header = csv.reader(sheet, separator)
 
     // With the wrong separator, quotes are out of place.
