@@ -1,8 +1,7 @@
 # Notes
 
 ## Open questions
-1. Should staff state each broadcast's length? Today it comes from the audience rows, so missing last minutes only show if one of the sponsor's records reaches them. The fee is the same otherwise.
-2. Should an Invoice that a caller builds, or reads from JSON, have to add up? Today only its lines' seconds are checked, and its amounts are printed as given.
+1. Should the ordinal signs º and ª count as symbols in a sponsor's name? Today they're letters, as Unicode has it. So for the sponsor `1º Banco`, a row with `1° Banco` (a degree sign) or `1o Banco` has a wrong letter, and is left out and named.
 
 ## Rules that must always hold
 1. A sponsor pays at most once for each second of each broadcast, at its most valuable visible placement.
@@ -28,10 +27,12 @@
 - Records of one placement are joined even if their size, position or clutter differs. Each second keeps its own weight.
 - An appearance's length includes the seconds in which another placement outranks it. A glimpse outranks nothing.
 - Every placement on the rate card has a line, even if it earned nothing.
+- An invoice that a caller builds, or reads from JSON, has its amounts printed as given, even if they don't add up.
 - A caller can't make a Line whose seconds don't add up. Reading one from JSON is refused, and building one panics.
 - In the sheets, a sponsor's or a broadcast's name matches whatever its case, but its accents count. A placement's name has to match the rate card exactly, once the spaces around its cell are dropped.
 - In a near miss, letters and digits are those of any script, including º and ². A stroke counts as an accent, so ø is o, and æ counts as ae.
 - `bill` refuses two broadcasts whose names a sheet would take for one. A rate card is refused if two placements' names differ only in the spaces around them.
+- A broadcast's length comes from its audience rows, so missing last minutes only show if one of the sponsor's records reaches them.
 - No invoice is made if a minute's audience is repeated, or missing before that broadcast's last, or if one of the sponsor's records has an unknown broadcast or placement, or outlasts the audience figures. Another sponsor's rows only have to be well formed.
 - A rate, floor, cap or bonus with more than two digits after the point is refused with its field's name. That holds if they're zeros, if it's in quotes or has an exponent (`1.200e4`), and if it's the bonus for another result.
 - Without quotes, `12.000,00` and `1.200.000` aren't JSON, so the refusal gives their position in the file and not their field.

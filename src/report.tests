@@ -70,3 +70,9 @@ test "an invoice reads back from its JSON, unless a line's seconds don't add up"
     ..,
   }
 }
+
+test "a caller's invoice has its amounts printed as given, even if they don't add up" {
+  built = Invoice { ..invoice(0), fee: 7 }
+  expect as_text(built).ends_with(" R$ 7,00\n")
+  expect json.decode_strict<Invoice>(as_json(built)) == built
+}
