@@ -101,8 +101,8 @@ The proofs take Stet's own packages as correct, including its big integers and i
 
 ## What's only tested
 - That the files give `bill` the right rate card, contract and audiences, every one of the sponsor's rows in the right broadcast, and none of another sponsor's. Generated matches are written as files, with rivals' rows, similar names and various layouts. Their invoices are compared with a separate, slow model, on generated rate cards and bonuses.
-- That a near miss of the sponsor's name is never left out, and that no other name is refused as one. Generated names are typed in many ways, and each Unicode character is tried.
-- That blank rows never change what's read.
+- That a near miss of the sponsor's name is never left out, and that no other name is refused as one. Generated names are typed in many ways, and each assigned Unicode character is tried.
+- That a spreadsheet's empty rows are skipped, above the header or below it.
 - That a bad row, or a skipped or repeated minute, stops the invoice wherever it is in a sheet.
 - That an extra column never changes what's read, that two ditto marks never hide a row, and that other stray quotes can't join one valid row to another.
 - That an amount of money is read as it was written, or refused. Generated amounts are tried in every field, with and without separators.
