@@ -13,8 +13,9 @@ pub fn letters_and_digits(name: Str) -> Text {
 }
 
 fn is_letter_or_digit(char: Char) -> Bool {
-  // Unicode counts some apostrophes, lone accents and invisible fillers as letters.
-  if char is '\u{2b9}'..='\u{2cf}' or is_invisible(char) { return false }
+  // Unicode counts the ordinal signs, some apostrophes, lone accents and invisible fillers as
+  // letters.
+  if char is 'º' | 'ª' | '\u{2b9}'..='\u{2cf}' or is_invisible(char) { return false }
   unicode.is_letter(char)
     or unicode.category(char) is :decimal_number | :letter_number | :other_number
 }

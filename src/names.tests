@@ -1,5 +1,7 @@
 expect letters_and_digits(" AÇAÍ & Cia. 2™") == "acaicia2"
 
+expect letters_and_digits("1º 2ª 3o") == "123o"
+
 expect spelled_out("Cafe\u{301}  Sol") == "\"Cafe\u{301}  Sol\""
 
 expect spelled_out("a\t\n\u{3164}\u{2800}\u{e0020}")

@@ -17,14 +17,14 @@ const letters: List<List<Text>> = [
 ]
 
 const spaces: List<Text> = ["", " ", "  ", "\t", "\u{a0}"]
-const signs: List<Text> = ["-", ".", "&", "’", "ʼ", "™", "®", "☕\u{fe0f}", "´", "ˆ"]
+const signs: List<Text> = ["-", ".", "&", "’", "ʼ", "™", "®", "☕\u{fe0f}", "´", "ˆ", "º", "ª", "°"]
 const invisibles: List<Text> = ["\u{ad}", "\u{200b}", "\u{200e}", "\u{3164}", "\u{0}"]
 
 // What may come between the letters.
 const fillers: List<Text> = spaces + signs + invisibles
 
 type Letter = Int where 0 <= it < 8
-type Filler = Int where 0 <= it < 20
+type Filler = Int where 0 <= it < 23
 
 data Typing { way: u8, filler: Filler }
 data Place { letter: Letter, in_contract: Typing, in_sheet: Typing }

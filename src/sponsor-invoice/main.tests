@@ -273,6 +273,27 @@ test "a name with other letters or digits is left out, and named" with scenarios
   })
 }
 
+fn rename_sponsor(name: Str, on_line_2: Str) {
+  replace_on_line(2, "Café Aurora", on_line_2)
+  for file in ["contract", "appearances"] { replace_in(file, "Café Aurora", name) }
+}
+
+test "a degree sign for an ordinal sign is a near miss" with scenarios {
+  with_example(() => {
+    rename_sponsor("1º Banco", on_line_2: "1° Banco")
+    expect_refusal(near_miss(2, "1° Banco", "1º Banco"))
+  })
+}
+
+test "a letter for an ordinal sign is left out, and named" with scenarios {
+  with_example(() => {
+    rename_sponsor("1º Banco", on_line_2: "1o Banco")
+    expect_rows([("Fee", "R$ 10.270,00")])
+    expect run_command("{inputs} --result win").stderr
+      == "sponsor-invoice: left out the rows for \"1o Banco\"\n{left_out}"
+  })
+}
+
 // Adds a last column to the appearances, which is empty but for these lines.
 fn add_notes(numbers: [Int], note: Str) {
   var sheet = ""
