@@ -34,6 +34,8 @@ pub type Name = rate_card.Name
 
 pub type Contract = contracts.Contract
 pub type Bonuses = contracts.Bonuses
+pub type SeasonTerms = contracts.SeasonTerms
+pub type MatchCount = contracts.MatchCount
 pub type MatchResult = contracts.MatchResult
 
 pub type Broadcast = broadcasts.Broadcast
@@ -67,7 +69,8 @@ pub fn read_appearances(sheet: Str, sponsor: Str, take audiences: List<Broadcast
   sheets.read_appearances(sheet, sponsor, audiences)
 }
 
-// Bills one match. Each broadcast has only this sponsor's appearances, in any order.
+// Bills a lone match, unless the contract has season terms. Each broadcast has only this sponsor's
+// appearances, in any order.
 pub fn bill(
   card: RateCard,
   contract: Contract,

@@ -46,6 +46,7 @@ pub data Invoice {
 pub Invoice is Json
 
 pub type Problem =
+  | needs_season  // Under season terms, a match's fee depends on the earlier matches'.
   | repeated_broadcast(name: Text)
   | unknown_placement(broadcast: Text, Appearance)
   | no_audience(broadcast: Text, Appearance)
@@ -54,6 +55,8 @@ pub type Problem =
 pub Problem is Shown {
   fn text(self) -> Text {
     match self {
+      :needs_season =>
+        "the contract has season terms, so a match's fee depends on earlier ones: bill the season"
       :repeated_broadcast(name) => "the broadcast {name} is given twice"
       :unknown_placement(broadcast, appearance) =>
         "{describe(broadcast, appearance)}: the rate card has no such placement"
@@ -79,8 +82,10 @@ pub fn bill(
   broadcasts: [Broadcast],
   match_result: MatchResult,
 ) -> Invoice fails Problem {
+  spec is_lone = contract.season is none
+  claim (fails :needs_season) == not is_lone
   claim if succeeds { is_billable(card, broadcasts) }
-  claim if is_billable(card, broadcasts) {
+  claim if is_lone and is_billable(card, broadcasts) {
     earned = prices_in_centavos(card, meter_all(card, broadcasts)).sum()
       + contract.bonus(match_result).units
     if earned <= Int.max_value() { succeeds } else { fails :too_large }
@@ -96,7 +101,8 @@ pub fn bill(
   }
 
   claim if fails :too_large { is_billable(card, broadcasts) }
-  claim if is_billable(card, broadcasts)
+  claim if is_lone
+      and is_billable(card, broadcasts)
       and is_ordinary(card, broadcasts, contract.bonus(match_result)) {
     succeeds
   }
@@ -121,6 +127,7 @@ pub fn bill(
   claim if succeeds and result.adjustment < 0 { result.fee == contract.cap }
   claim terminates
 
+  if contract.season is not none { fail Problem.needs_season }
   if find_problem(card, broadcasts) is some(problem) { fail problem }
   proof an_ordinary_match_fits(card, broadcasts, contract.bonus(match_result))
   invoice_for(card, contract, meter_all(card, broadcasts), match_result) else fail Problem.too_large

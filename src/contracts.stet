@@ -1,4 +1,4 @@
-// What a sponsor has agreed to pay for one match, apart from the rate card.
+// What a sponsor has agreed to pay for each match and for a season, apart from the rate card.
 import json { Json }
 import ./money { Amount }
 import ./rate_card { Name }
@@ -8,12 +8,28 @@ pub type MatchResult = win | draw | loss
 
 pub data Bonuses { win: Amount = 0, draw: Amount = 0, loss: Amount = 0 }
 
+pub type MatchCount = Int where it >= 1, "must be at least 1"
+
+// The floor and the cap here are for the fees of all the season's matches together.
+pub data SeasonTerms { matches: MatchCount, floor: Amount = 0, cap: Amount? = none }
+  where floor <= (cap else floor), "the season cap is under the season floor"
+
+// The floor and the cap here are for one match.
 pub data Contract {
   sponsor: Name,
   floor: Amount = 0,
   cap: Amount? = none,
   bonuses: Bonuses = Bonuses {},
-} where floor <= (cap else floor), "the floor is above the cap"
+  season: SeasonTerms? = none,
+}
+  where floor <= (cap else floor), "the floor is above the cap",
+    has_room_for_floors(season, floor), "the season cap is under matches times the match floor"
+
+fn has_room_for_floors(season: SeasonTerms?, match_floor: Amount) -> Bool {
+  terms = season else return true
+  cap = terms.cap else return true
+  i128(terms.matches) * match_floor.units <= cap.units
+}
 
 pub Contract is Json
 

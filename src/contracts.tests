@@ -25,3 +25,30 @@ test "a floor can equal the cap, but can't be above it" {
     `{"sponsor": "A", "floor": 5.01, "cap": 5}`
   ) fails json.Error { .. }
 }
+
+fn with_season(terms: Str) -> Contract {
+  json.decode_strict<Contract>("\{\"sponsor\": \"A\", \"floor\": 5000, \"season\": {terms}}")
+}
+
+test "season terms need only the number of matches" {
+  expect with_season(`{"matches": 1}`).season == SeasonTerms { matches: 1, floor: 0, cap: none }
+  expect with_season(`{"matches": 38, "floor": 2000000, "cap": 9000000}`).season
+    == SeasonTerms { matches: 38, floor: 2_000_000, cap: 9_000_000 }
+}
+
+test "a season cap can equal the season floor, and the floors of all the matches" {
+  expect with_season(`{"matches": 4, "floor": 20000, "cap": 20000}`).season?.cap == 20_000
+}
+
+test "season terms that can't be met, or are mistyped, are refused" {
+  terms = each(
+    `{"matches": 4, "cap": 19999.99}`,
+    `{"matches": 9223372036854775807, "cap": 92233720368547758.07}`,
+    `{"matches": 4, "floor": 30000.01, "cap": 30000}`,
+    `{"matches": -1}`,
+    `{"matches": 3.5}`,
+    `{"matches": 4, "floor": -1}`,
+    `{"matches": 4, "cpa": 30000}`,
+  )
+  expect with_season(terms) fails json.Error { .. }
+}

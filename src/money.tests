@@ -1,24 +1,30 @@
 // Writes amounts as people do, in each field that holds money, and has the library read them.
 import json
-import ./contracts { Contract }
+import ./contracts { Contract, SeasonTerms }
 import ./rate_card { RateCard }
 import ./samples { card }
 
-table Field | path: Str {
-  rate      | "placements[1].rate"
-  floor     | "floor"
-  cap       | "cap"
-  win       | "bonuses.win"
-  draw      | "bonuses.draw"
-  loss      | "bonuses.loss"
+table Field    | path: Str {
+  rate         | "placements[1].rate"
+  floor        | "floor"
+  cap          | "cap"
+  win          | "bonuses.win"
+  draw         | "bonuses.draw"
+  loss         | "bonuses.loss"
+  season_floor | "season.floor"
+  season_cap   | "season.cap"
 }
 
 fn contract_with(member: Str) -> Contract {
   json.decode_strict<Contract>("\{\"sponsor\": \"A\", {member}}")
 }
 
+fn season_with(member: Str) -> SeasonTerms? {
+  contract_with("\"season\": \{\"matches\": 1, {member}}").season
+}
+
 fn read_as(field: Field, value: Str) -> Amount? {
-  member = "\"{field.name}\": {value}"
+  member = "\"{field.name.trim_prefix("season_")}\": {value}"
   match field {
     :rate => {
       rates = json.encode(card()).replace(`"rate":60.00`, member)
@@ -29,6 +35,8 @@ fn read_as(field: Field, value: Str) -> Amount? {
     :win => contract_with("\"bonuses\": \{{member}}").bonuses.win
     :draw => contract_with("\"bonuses\": \{{member}}").bonuses.draw
     :loss => contract_with("\"bonuses\": \{{member}}").bonuses.loss
+    :season_floor => season_with(member)?.floor
+    :season_cap => season_with(member)?.cap
   }
 }
 

@@ -348,3 +348,48 @@ test "empty rows above the header are skipped, and count in line numbers" with s
     expect_refusal(near_miss(3, "Cafe Aurora"))
   })
 }
+
+fn add_season_terms(terms: Str) {
+  replace_in("contract", `"bonuses"`, "\"season\": {terms}, \"bonuses\"")
+}
+
+test "wrong season terms are refused, saying why" with scenarios {
+  (terms, message) = each(
+    (`{"matches": 4, "cap": 19999.99}`, "the season cap is under matches times the match floor"),
+    (
+      `{"matches": 4, "floor": 30000.01, "cap": 30000}`,
+      `"season": the season cap is under the season floor`,
+    ),
+    (`{"matches": 0}`, `"season.matches": must be at least 1`),
+    (`{"cap": 30000}`, `"season.matches": is needed`),
+    (
+      `{"matches": 4, "floor": 30.000}`,
+      `"season.floor": must have at most 2 digits after the point`,
+    ),
+  )
+  with_example(() => {
+    add_season_terms(terms)
+    expect_refusal("contract: {message}")
+  })
+}
+
+test "a lone match is refused under season terms" with scenarios {
+  with_example(() => {
+    add_season_terms(`{"matches": 4, "cap": 30000}`)
+    expect_refusal(
+      "the contract has season terms, so a match's fee depends on earlier ones: bill the season"
+    )
+  })
+}
+
+test "a caller of the library is refused a lone match under season terms too" {
+  card = sponsor_invoice.read_rate_card(rates)
+  signed = sponsor_invoice.read_contract(
+    contract.replace(`"bonuses"`, `"season": {"matches": 4, "cap": 30000}, "bonuses"`)
+  )
+  audiences = sponsor_invoice.read_audience(audience)
+  log = sponsor_invoice.read_appearances(appearances, signed.sponsor, audiences)
+  expect sponsor_invoice.bill(
+    card, signed, log.broadcasts, :win,
+  ) fails sponsor_invoice.Problem.needs_season
+}
