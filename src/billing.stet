@@ -32,14 +32,17 @@ pub fn Line.outranked_seconds(self) -> Int {
 }
 
 // `lines` has one for each placement on the rate card, and `exposure` is their total. `adjustment`
-// is positive if the floor raised the fee, and negative if the cap cut it.
+// is positive if the floor raised the fee, and negative if the cap cut it. Only a match of a
+// season has a `match_name` and a `season_cut`, which is negative if the season cap cut the fee.
 pub data Invoice {
   sponsor: Text,
+  match_name: Text? = none,
   lines: List<Line>,
   exposure: Amount,
   match_result: MatchResult,
   bonus: Amount,
   adjustment: Brl,
+  season_cut: Brl? = none,
   fee: Amount,
 }
 
@@ -122,6 +125,7 @@ pub fn bill(
     result.sponsor == contract.sponsor and result.match_result == match_result
   }
 
+  claim if succeeds { result.match_name is none and result.season_cut is none }
   claim if succeeds { result.bonus == contract.bonus(match_result) }
   claim if succeeds and result.adjustment > 0 { result.fee == contract.floor }
   claim if succeeds and result.adjustment < 0 { result.fee == contract.cap }

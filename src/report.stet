@@ -21,10 +21,16 @@ pub fn as_text(invoice: Invoice) -> Text {
   }
 
   if invoice.adjustment < 0 { rows.push(total_row("Cut to the cap", invoice.adjustment)) }
+  if invoice.season_cut is some(cut) and cut != 0 {
+    rows.push(total_row("Cut to the season cap", cut))
+  }
+
   rows.push(total_row("Fee", invoice.fee))
 
   columns = unicode.format_table(rows, [:left, :right, :right, :right, :right, :right])
-  "Exposure invoice for {printf.replace_control_chars(invoice.sponsor)}\n\n{columns}"
+  var heading = "Exposure invoice for {invoice.sponsor}"
+  if invoice.match_name is some(name) { heading += ": {name}" }
+  "{printf.replace_control_chars(heading)}\n\n{columns}"
 }
 
 fn line_row(line: Line) -> List<Text> {

@@ -76,3 +76,43 @@ test "a caller's invoice has its amounts printed as given, even if they don't ad
   expect as_text(built).ends_with(" R$ 7,00\n")
   expect json.decode_strict<Invoice>(as_json(built)) == built
 }
+
+fn in_season(season_cut: Brl) -> Invoice {
+  Invoice { ..invoice(-10), match_name: "Round 2", season_cut, fee: season_cut + 1490.50 }
+}
+
+test "a season's invoice names its match, and has the season's cut after its own adjustment" {
+  expect as_text(in_season(-400)) == """
+    Exposure invoice for Aurora: Round 2
+
+    Placement              On screen  Glimpses  Outranked  Billed       Amount
+    calção                     100 s       2 s        8 s    90 s  R$ 1.200,50
+
+    Exposure                                                       R$ 1.200,50
+    Bonus for a draw                                                 R$ 300,00
+    Cut to the cap                                                   -R$ 10,00
+    Cut to the season cap                                           -R$ 400,00
+    Fee                                                            R$ 1.090,50
+
+    """
+  expect not as_text(in_season(0)).contains("season")
+}
+
+test "a match's name can't add a line to its invoice" {
+  forged = Invoice { ..in_season(0), match_name: "Round 2\nFee R$ 0,00" }
+  expect as_text(forged).lines().size == as_text(in_season(0)).lines().size
+}
+
+test "a season's invoice reads back from its JSON" {
+  written = as_json(in_season(-400))
+  expect written.starts_with(`{"sponsor":"Aurora","match_name":"Round 2",`)
+  expect written.trim().ends_with(`"adjustment":-10.00,"season_cut":-400.00,"fee":1090.50}`)
+  expect json.decode_strict<Invoice>(written) == in_season(-400)
+}
+
+test "an invoice that was written before there were seasons still reads" {
+  written = `{"sponsor":"Aurora","lines":[{"placement":"calção","on_screen_seconds":100,`
+    + `"glimpse_seconds":2,"billed_seconds":90,"amount":1200.50}],"exposure":1200.50,`
+    + `"match_result":"draw","bonus":300.00,"adjustment":0.00,"fee":1500.50}`
+  expect json.decode_strict<Invoice>(written) == invoice(0)
+}
