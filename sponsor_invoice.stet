@@ -1,5 +1,6 @@
 // Turns a football sponsor's seconds on screen into an invoice for one match. Read the four inputs
 // from text or build them as values, pass them to `bill`, and write the invoice that it returns.
+// For several matches, add them to a `Season`.
 pub module
 
 // No input may cause a panic, so each index and sum in the library has to be proved safe.
@@ -13,6 +14,7 @@ import ./src/contracts
 import ./src/money
 import ./src/rate_card
 import ./src/report
+import ./src/seasons
 import ./src/sheets
 import ./src/tracks
 
@@ -48,6 +50,11 @@ pub type SheetError = sheets.SheetError
 pub type Invoice = billing.Invoice
 pub type Line = billing.Line
 pub type Problem = billing.Problem
+
+// To bill a season, make one with `Season.new(card, contract)`, and call its
+// `add_match(name, broadcasts, match_result)` for each match, in the order played.
+pub type Season = seasons.Season
+pub type SeasonProblem = seasons.SeasonProblem
 
 // Reads a rate card from JSON.
 pub fn read_rate_card(text: Str) -> RateCard fails json.Error { json.decode_strict<RateCard>(text) }
