@@ -16,6 +16,7 @@ import ./src/rate_card
 import ./src/report
 import ./src/seasons
 import ./src/sheets
+import ./src/statements
 import ./src/tracks
 
 pub type Brl = money.Brl
@@ -56,6 +57,11 @@ pub type Problem = billing.Problem
 pub type Season = seasons.Season
 pub type SeasonProblem = seasons.SeasonProblem
 
+pub type Statement = statements.Statement
+pub type BilledMatch = statements.BilledMatch
+pub type PlacementTotal = statements.PlacementTotal
+pub type Progress = statements.Progress
+
 // Reads a rate card from JSON.
 pub fn read_rate_card(text: Str) -> RateCard fails json.Error { json.decode_strict<RateCard>(text) }
 
@@ -87,6 +93,13 @@ pub fn bill(
   claim same as billing.bill
 
   billing.bill(card, contract, broadcasts, match_result)
+}
+
+// Adds up a season's matches so far. The statement includes each one's invoice.
+pub fn statement(season: Season) -> Statement fails Problem {
+  claim same as statements.statement
+
+  statements.statement(season)
 }
 
 // Writes an invoice as a table.

@@ -1,5 +1,8 @@
 // Values that the tests of several modules share.
+import ./broadcasts { Broadcast }
+import ./contracts { Contract, SeasonTerms }
 import ./rate_card { Look, Placement, PositionWeights, RateCard, SizeBand }
+import ./seasons { Season }
 import ./tracks { Appearance }
 
 pub fn card() -> RateCard {
@@ -28,4 +31,18 @@ pub fn shirt(start: Int, end: Int, look: Look = plain) -> Appearance {
 
 pub fn board(start: Int, end: Int, look: Look = plain) -> Appearance {
   Appearance { placement: "board", start, end, look }
+}
+
+// Ten seconds of the shirt earn one real for each thousand viewers.
+pub fn earning(reais: Int) -> List<Broadcast> {
+  [Broadcast { name: "TV", audience: [reais * 1000], appearances: [shirt(0, 10)] }]
+}
+
+// Returns a season in which each match earns one of the amounts, with a floor of 50 and a cap of
+// 120 for each.
+pub fn season_of(terms: SeasonTerms?, earnings: [Int]) -> Season {
+  var season =
+    Season.new(card(), Contract { sponsor: "Aurora", floor: 50, cap: 120, season: terms })
+  for at, reais in earnings { season.add_match("Round {at + 1}", earning(reais), :draw) }
+  season
 }

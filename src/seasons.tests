@@ -1,20 +1,6 @@
 import ./contracts { SeasonTerms }
-import ./samples { card, shirt }
+import ./samples { card, earning, season_of, shirt }
 import ./tracks { Appearance }
-
-// Ten seconds of the shirt earn one real for each thousand viewers.
-pub fn earning(reais: Int) -> List<Broadcast> {
-  [Broadcast { name: "TV", audience: [reais * 1000], appearances: [shirt(0, 10)] }]
-}
-
-// Returns a season in which each match earns one of the amounts, with a floor of 50 and a cap of
-// 120 for each.
-pub fn season_of(terms: SeasonTerms?, earnings: [Int]) -> Season {
-  var season =
-    Season.new(card(), Contract { sponsor: "Aurora", floor: 50, cap: 120, season: terms })
-  for at, reais in earnings { season.add_match("Round {at + 1}", earning(reais), :draw) }
-  season
-}
 
 fn fees_of(season: Season) -> List<Brl> { season.invoices.map(invoice => invoice.fee) }
 
