@@ -108,5 +108,11 @@ pub fn as_text(invoice: Invoice) -> Text { report.as_text(invoice) }
 // Writes an invoice as one line of JSON.
 pub fn as_json(invoice: Invoice) -> Text { report.as_json(invoice) }
 
+// Writes a statement as tables.
+pub fn statement_as_text(statement: Statement) -> Text { report.statement_as_text(statement) }
+
+// Writes a statement, with each match's invoice, as one line of JSON.
+pub fn statement_as_json(statement: Statement) -> Text { report.statement_as_json(statement) }
+
 // Writes an amount as the table does, such as R$ 2.000,00.
 pub fn reais(amount: Brl) -> Text { money.reais(amount) }

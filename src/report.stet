@@ -1,9 +1,10 @@
-// Writes an invoice for a person or a program to read.
+// Writes an invoice or a season's statement for a person or a program to read.
 import json
 import printf
 import unicode
 import ./billing { Invoice, Line }
 import ./money { Brl, reais }
+import ./statements { BilledMatch, Statement }
 
 pub fn as_json(invoice: Invoice) -> Text { "{json.encode(invoice)}\n" }
 
@@ -48,3 +49,60 @@ fn line_row(line: Line) -> List<Text> {
 }
 
 fn total_row(label: Str, amount: Brl) -> List<Text> { [label, "", "", "", "", reais(amount)] }
+
+pub fn statement_as_json(statement: Statement) -> Text { "{json.encode(statement)}\n" }
+
+pub fn statement_as_text(statement: Statement) -> Text {
+  [
+    "Season statement for {printf.replace_control_chars(statement.sponsor)}\n",
+    matches_table(statement),
+    placements_table(statement),
+    totals_table(statement),
+  ].join("\n")
+}
+
+fn matches_table(statement: Statement) -> Text {
+  var rows: List<List<Text>> = [
+    ["Match", "Result", "Exposure", "Bonus", "Adjustment", "Season cut", "Fee", "Running total"],
+  ]
+  for billed in statement.matches { rows.push(match_row(billed)) }
+
+  unicode.format_table(rows, [:left, :left, :right, :right, :right, :right, :right, :right])
+}
+
+fn match_row(billed: BilledMatch) -> List<Text> {
+  invoice = billed.invoice
+  [
+    invoice.match_name else "",
+    invoice.match_result.name,
+    reais(invoice.exposure),
+    reais(invoice.bonus),
+    reais(invoice.adjustment),
+    reais(invoice.season_cut else 0),
+    reais(invoice.fee),
+    reais(billed.running_total),
+  ]
+}
+
+fn placements_table(statement: Statement) -> Text {
+  var rows: List<List<Text>> = [["Placement", "Billed", "Amount"]]
+  for total in statement.placements {
+    rows.push([total.placement, "{total.billed_seconds} s", reais(total.amount)])
+  }
+
+  unicode.format_table(rows, [:left, :right, :right])
+}
+
+fn totals_table(statement: Statement) -> Text {
+  var rows = List<List<Text>>()
+  if statement.shortfall > 0 { rows.push(["Shortfall", reais(statement.shortfall)]) }
+  rows.push(["Total", reais(statement.total)])
+  if statement.season is some(season) {
+    rows.push([])
+    rows.push(["Matches played", "{season.matches_played} of {season.matches}"])
+    if season.still_to_earn > 0 { rows.push(["Still to earn", reais(season.still_to_earn)]) }
+    if season.left_under_cap is some(left) { rows.push(["Left under the cap", reais(left)]) }
+  }
+
+  unicode.format_table(rows, [:left, :right])
+}

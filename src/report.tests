@@ -1,3 +1,7 @@
+import ./contracts { SeasonTerms }
+import ./samples { season_of }
+import ./statements
+
 fn invoice(adjustment: Brl) -> Invoice {
   Invoice {
     sponsor: "Aurora",
@@ -115,4 +119,62 @@ test "an invoice that was written before there were seasons still reads" {
     + `"glimpse_seconds":2,"billed_seconds":90,"amount":1200.50}],"exposure":1200.50,`
     + `"match_result":"draw","bonus":300.00,"adjustment":0.00,"fee":1500.50}`
   expect json.decode_strict<Invoice>(written) == invoice(0)
+}
+
+fn statement_for(terms: SeasonTerms?, earnings: [Int]) -> Statement {
+  statements.statement(season_of(terms, earnings))
+}
+
+test "a statement has each match, each placement and how far the season has come" {
+  terms = SeasonTerms { matches: 4, floor: 280, cap: 300 }
+  expect statement_as_text(statement_for(terms, [130, 100, 10])) == """
+    Season statement for Aurora
+
+    Match    Result   Exposure    Bonus  Adjustment  Season cut        Fee  Running total
+    Round 1  draw    R$ 130,00  R$ 0,00   -R$ 10,00     R$ 0,00  R$ 120,00      R$ 120,00
+    Round 2  draw    R$ 100,00  R$ 0,00     R$ 0,00   -R$ 20,00   R$ 80,00      R$ 200,00
+    Round 3  draw     R$ 10,00  R$ 0,00    R$ 40,00     R$ 0,00   R$ 50,00      R$ 250,00
+
+    Placement  Billed     Amount
+    shirt        30 s  R$ 240,00
+    board         0 s    R$ 0,00
+
+    Total               R$ 250,00
+
+    Matches played         3 of 4
+    Still to earn        R$ 30,00
+    Left under the cap   R$ 50,00
+
+    """
+}
+
+test "a shortfall comes before the total, and leaves nothing to earn" {
+  expect statement_as_text(statement_for(SeasonTerms { matches: 1, floor: 280 }, [100]))
+    .ends_with("""
+      R$ 0,00
+
+      Shortfall       R$ 180,00
+      Total           R$ 280,00
+
+      Matches played     1 of 1
+
+      """)
+}
+
+test "a statement ends with its total if there are no season terms" {
+  expect statement_as_text(statement_for(none, [100])).ends_with("\n\nTotal  R$ 100,00\n")
+}
+
+test "a statement's JSON includes each match's invoice" {
+  statement = statement_for(SeasonTerms { matches: 2, floor: 125, cap: 130 }, [100])
+  expect statement_as_json(statement)
+    == [
+      `{"sponsor":"Aurora","matches":[{"invoice":`,
+      as_json(statement.matches[0].invoice).trim(),
+      `,"running_total":80.00}],"placements":[`,
+      `{"placement":"shirt","billed_seconds":10,"amount":100.00},`,
+      `{"placement":"board","billed_seconds":0,"amount":0.00}],"shortfall":0.00,"total":80.00,`,
+      `"season":{"matches_played":1,"matches":2,"still_to_earn":45.00,"left_under_cap":50.00}}`,
+      "\n",
+    ].join("")
 }
