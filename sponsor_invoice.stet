@@ -46,6 +46,7 @@ pub type Appearance = tracks.Appearance
 pub type Look = rate_card.Look
 pub type Position = rate_card.Position
 pub type SponsorLog = sheets.SponsorLog
+pub type SeasonRow = sheets.SeasonRow
 pub type SheetError = sheets.SheetError
 
 pub type Invoice = billing.Invoice
@@ -80,6 +81,13 @@ pub fn read_audience(sheet: Str) -> List<Broadcast>
 pub fn read_appearances(sheet: Str, sponsor: Str, take audiences: List<Broadcast>) -> SponsorLog
     fails SheetError | csv.ParseError | csv.RecordError {
   sheets.read_appearances(sheet, sponsor, audiences)
+}
+
+// Reads a season's matches from CSV, in the order played. The caller reads the sheets that they
+// name.
+pub fn read_season(sheet: Str, contract: Contract) -> List<SeasonRow>
+    fails SheetError | csv.ParseError | csv.RecordError {
+  sheets.read_season(sheet, contract)
 }
 
 // Bills a lone match, unless the contract has season terms. Each broadcast has only this sponsor's

@@ -1,7 +1,9 @@
-// Reads the two CSV sheets that staff supply: the audience figures and the appearances.
+// Reads the CSV sheets that staff supply: the audience figures, the appearances and a season's
+// matches.
 import csv
 import unicode
 import ./broadcasts { Broadcast }
+import ./contracts { Contract, MatchResult }
 import ./names
 import ./rate_card { Count, Look, Name, Percent, Position }
 import ./timecode { Timecode }
@@ -24,6 +26,11 @@ data AppearanceRow {
 
 AppearanceRow is csv.Csv
 
+// `audience` and `appearances` are the paths of the match's sheets, from the season sheet's folder.
+pub data SeasonRow { name: Name, match_result: MatchResult, audience: Name, appearances: Name }
+
+SeasonRow is csv.Csv { name as "match", match_result as "result" }
+
 pub type SheetError =
   | missing_column(name: Text)
   | repeated_minute(line: Int, broadcast: Text, minute: Int)
@@ -32,6 +39,9 @@ pub type SheetError =
   | ends_too_soon(line: Int)
   | hidden_row(line: Int)
   | near_miss(line: Int, in_sheet: Text, in_contract: Text)
+  | repeated_match(line: Int, name: Text)
+  | too_many_matches(line: Int, matches: Int)
+  | repeated_appearances(line: Int, path: Text)
 
 pub SheetError is Shown {
   fn text(self) -> Text {
@@ -46,6 +56,11 @@ pub SheetError is Shown {
       :near_miss(line, in_sheet, in_contract) =>
         "line {line}: the sponsor {names.spelled_out(in_sheet)} nearly matches the contract's "
           + names.spelled_out(in_contract)
+      :repeated_match(line, name) => "line {line}: the match {name} is already listed"
+      :too_many_matches(line, matches) =>
+        "line {line}: the contract's season has only {matches.with_noun("match", "matches")}"
+      :repeated_appearances(line, path) =>
+        "line {line}: {path} is already an earlier match's appearances"
     }
   }
 }
@@ -162,6 +177,34 @@ fn add_row(
 
   broadcasts[at].appearances.push(Appearance { placement: row.placement, start, end, look })
   true
+}
+
+// Returns the matches so far, in the order played.
+pub fn read_season(sheet: Str, contract: Contract) -> List<SeasonRow> {
+  var rows = List<SeasonRow>(), name_keys = Set<Text>(), path_keys = Set<Text>()
+  each_row<SeasonRow, SheetError>(sheet, (line, row) => {
+    if not name_keys.add(unicode.name_key(row.name)) {
+      fail SheetError.repeated_match(line, row.name)
+    }
+
+    if contract.season is some(terms) and rows.size == terms.matches {
+      fail SheetError.too_many_matches(line, terms.matches)
+    }
+
+    if not path_keys.add(path_key(row.appearances)) {
+      fail SheetError.repeated_appearances(line, row.appearances)
+    }
+
+    rows.push(row)
+  })
+
+  rows
+}
+
+// Drops each ./ and doubled slash. A .. stays, since after a link it can lead to another file.
+fn path_key(path: Str) -> Text {
+  root = if path.starts_with("/") { "/" } else { "" }
+  root + path.split('/').filter(part => part != "" and part != ".").join("/")
 }
 
 // Passes on each row that isn't blank, with its line number.
