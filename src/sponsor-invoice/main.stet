@@ -1,55 +1,166 @@
-// The command that drives the library: it reads four files, and prints one invoice.
+// The command that drives the library: it reads the files, and prints an invoice or a statement.
 import cli
 import io
-import sponsor_invoice { MatchResult }
+import settings
+import sponsor_invoice { Contract, MatchResult, Season, SponsorLog }
 import system
+import unicode
 
-// Prints a sponsor's invoice for its time on screen during one match.
+// Prints a sponsor's invoice for its time on screen during one match, or a season's statement.
 data Options {
-  rates: cli.File,            // the rate card, in JSON
-  contract: cli.File,         // the sponsor's contract, in JSON
-  audience: cli.File,         // each broadcast's viewers by minute, in CSV
-  appearances: cli.File,      // the timed logo appearances, in CSV
-  match_result: MatchResult,  // how the match ended for the club
-  as_json: Bool,              // print JSON in place of a table
+  rates: cli.File,             // the rate card, in JSON
+  contract: cli.File,          // the sponsor's contract, in JSON
+  audience: cli.File?,         // each broadcast's viewers by minute, in CSV
+  appearances: cli.File?,      // the timed logo appearances, in CSV
+  match_result: MatchResult?,  // how the match ended for the club
+  season: cli.File?,           // the matches so far, in CSV, in place of the three options above
+  as_json: Bool,               // print JSON in place of a table
 }
+  where season is none or (audience is none and appearances is none and match_result is none),
+    "--season can't be given with --audience, --appearances or --result"
 
 Options is cli.Cli { match_result as "--result", as_json as "--json" }
 
 // Each holds the message for the user.
-type Failure = bad_input(Text) | read_failed(Text) | write_failed(Text)
+type Failure = wrong_option(Text) | bad_input(Text) | read_failed(Text) | write_failed(Text)
 
-fn load<T: Owned, E: Shown>(file: cli.File, parse: fn(Str) -> T fails E) -> T {
-  text = io.read_text(file.path()) catch e { fail Failure.read_failed("{e.unquoted()}") }
-  parse(text) catch e { fail Failure.bad_input("{file.text()}: {e}") }
+fn Failure.in_match(self, name: Str) -> Failure {
+  match self {
+    :bad_input(message) => :bad_input("{name}: {message}")
+    :read_failed(message) => :read_failed("{name}: {message}")
+    :wrong_option(_) | :write_failed(_) => self
+  }
 }
 
-fn run(options: Options) {
-  card = load(options.rates, text => sponsor_invoice.read_rate_card(text))
-  contract = load(options.contract, text => sponsor_invoice.read_contract(text))
-  audiences = load(options.audience, text => sponsor_invoice.read_audience(text))
-  log = load(
-    options.appearances,
-    text => sponsor_invoice.read_appearances(text, contract.sponsor, audiences),
-  )
-  invoice = sponsor_invoice.bill(
-    card, contract, log.broadcasts, options.match_result,
-  ) catch problem {
+// A file to read, and its name in messages.
+data Input { path: Path, name: Text }
+
+fn given(file: cli.File) -> Input { Input { path: file.path(), name: file.text() } }
+
+fn load<T: Owned, E: Shown>(file: Input, parse: fn(Str) -> T fails E) -> T {
+  text = io.read_text(file.path) catch e { fail Failure.read_failed("{e.unquoted()}") }
+  parse(text) catch e { fail Failure.bad_input("{file.name}: {e}") }
+}
+
+// Like `load`, inside `settings.load`, which can't use io.
+fn load_config<T: Owned, E: Shown>(file: Input, parse: fn(Str) -> T fails E) -> T {
+  text = read_config(file.path) catch e { fail Failure.read_failed("{e.unquoted()}") }
+  parse(text) catch e { fail Failure.bad_input("{file.name}: {e}") }
+}
+
+fn read_config(path: Path) -> Text {
+  settings.read_file(path).into_text() else fail io.error(path, :not_utf8)
+}
+
+data MatchFiles { audience: Input, appearances: Input }
+
+fn load_log(files: MatchFiles, sponsor: Str) -> SponsorLog {
+  audiences = load(files.audience, text => sponsor_invoice.read_audience(text))
+  load(files.appearances, text => sponsor_invoice.read_appearances(text, sponsor, audiences))
+}
+
+fn is_unseen(log: SponsorLog) -> Bool {
+  log.broadcasts.all(broadcast => broadcast.appearances.is_empty())
+}
+
+fn needed(option: Str) -> Failure { :wrong_option("{option} is needed") }
+
+fn lone_match_output(options: Options) -> Text {
+  audience = given(options.audience else fail needed("--audience"))
+  appearances = given(options.appearances else fail needed("--appearances"))
+  match_result = options.match_result else fail needed("--result")
+
+  card = load(given(options.rates), text => sponsor_invoice.read_rate_card(text))
+  contract = load(given(options.contract), text => sponsor_invoice.read_contract(text))
+  log = load_log(MatchFiles { audience, appearances }, contract.sponsor)
+  invoice = sponsor_invoice.bill(card, contract, log.broadcasts, match_result) catch problem {
     fail Failure.bad_input("{problem}")
   }
 
   // A name with a wrong letter still makes a valid invoice, so only the user can catch it.
   for name in log.other_sponsors { Log.line("sponsor-invoice: left out the rows for {name}") }
-  if log.broadcasts.all(broadcast => broadcast.appearances.is_empty()) {
+  if is_unseen(log) {
     Log.line("sponsor-invoice: warning: no appearance is for {contract.sponsor}")
   }
 
-  output = if options.as_json {
-    sponsor_invoice.as_json(invoice)
+  if options.as_json { sponsor_invoice.as_json(invoice) } else { sponsor_invoice.as_text(invoice) }
+}
+
+data ListedMatch { name: Text, match_result: MatchResult, files: MatchFiles }
+
+// The season sheet is read as a config, so that the limits in package.stet allow the files that it
+// names and no others. That can't capture a variable, so it gets the options again.
+fn load_contract_and_season() -> (Contract, List<ListedMatch>) {
+  options = cli.given<Options>() catch _ { panic("main has read the same options") }
+  sheet = options.season else panic("this is only called with --season")
+  contract = load_config(given(options.contract), text => sponsor_invoice.read_contract(text))
+  rows = load_config(given(sheet), text => sponsor_invoice.read_season(text, contract))
+  listed = rows.map(row => {
+    files = MatchFiles {
+      audience: named_in(sheet, row.audience),
+      appearances: named_in(sheet, row.appearances),
+    } catch failure {
+      fail failure.in_match(row.name)
+    }
+
+    ListedMatch { name: row.name, match_result: row.match_result, files }
+  })
+
+  (contract, listed)
+}
+
+// Returns the file at a path that's relative to the sheet's folder, unless it's absolute.
+fn named_in(sheet: cli.File, written: Str) -> Input {
+  sheet_path = "{sheet.setting().path_text()}"
+  name = if not written.starts_with("/") and sheet_path.find_last('/') is some(slash) {
+    "{sheet_path[..slash]}/{written}"
   } else {
-    sponsor_invoice.as_text(invoice)
+    "{written}"
   }
 
+  Input { path: Path.read(name) else fail Failure.read_failed("{name}: not a file's name"), name }
+}
+
+fn season_output(options: Options) -> Text {
+  card = load(given(options.rates), text => sponsor_invoice.read_rate_card(text))
+  (contract, listed) = settings.load(() => load_contract_and_season())
+
+  // The notices wait until the end, so that a refusal is all that's printed.
+  var season = Season.new(card, contract), notices = List<LogLine>(), left_out = Set<Text>()
+  for played in listed {
+    log = load_log(played.files, contract.sponsor) catch failure {
+      fail failure.in_match(played.name)
+    }
+
+    season.add_match(played.name, log.broadcasts, played.match_result) catch problem {
+      fail Failure.bad_input("{problem}")
+    }
+
+    for name in log.other_sponsors {
+      if left_out.add(unicode.name_key(name)) {
+        notices.push("left out the rows for {name}, first in {played.name}")
+      }
+    }
+
+    if is_unseen(log) {
+      notices.push("warning: no appearance is for {contract.sponsor} in {played.name}")
+    }
+  }
+
+  statement = sponsor_invoice.statement(season) catch problem {
+    fail Failure.bad_input("{problem}")
+  }
+
+  for notice in notices { Log.line("sponsor-invoice: {notice}") }
+  if options.as_json {
+    sponsor_invoice.statement_as_json(statement)
+  } else {
+    sponsor_invoice.statement_as_text(statement)
+  }
+}
+
+fn run(options: Options) {
+  output = if options.season is none { lone_match_output(options) } else { season_output(options) }
   io.write_stdout(output) catch e {
     fail Failure.write_failed("the output is incomplete: {e.text()}")
   }
@@ -63,6 +174,8 @@ fn main() -> u8 {
   options = cli.read<Options>("sponsor-invoice") catch e { return cli.report(e) }
   run(options) catch failure {
     return match failure {
+      :wrong_option(message) =>
+        cli.report(cli.invalid("sponsor-invoice", system.unquoted_line(message)))
       :bad_input(message) => report_error(1, message)
       :read_failed(message) => report_error(2, message)
       :write_failed(message) => report_error(3, message)

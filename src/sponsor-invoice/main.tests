@@ -393,3 +393,13 @@ test "a caller of the library is refused a lone match under season terms too" {
     card, signed, log.broadcasts, :win,
   ) fails sponsor_invoice.Problem.needs_season
 }
+
+test "a lone match needs its audience, its appearances and its result" with scenarios {
+  option = each("--audience audience", "--appearances appearances", "--result win")
+  with_example(() => {
+    expect run_command("{inputs} --result win".replace(option, "")) == CommandResult {
+      exit_code: 2,
+      stderr: "sponsor-invoice: {option.cut(' ').0} is needed (see --help)\n",
+    }
+  })
+}

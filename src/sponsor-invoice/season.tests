@@ -1,0 +1,232 @@
+// These tests run the real main on seasons of the example's match, whose exposure is R$ 9.910,00.
+// The sheets are in the folder club, and the command is run from the one above it.
+import json
+import sponsor_invoice { Brl, Statement }
+import server/scenarios { CommandResult, read_file, remove_file, run_command, write_file }
+import ./main
+
+const rates: Str = embed "../../example/rates.json"
+const contract: Str = embed "../../example/contract.json"
+const audience: Str = embed "../../example/audience.csv"
+const appearances: Str = embed "../../example/appearances.csv"
+
+const header = "match,result,audience,appearances\n"
+
+const three_rounds = header + """
+  Round 1,win,audience.csv,1.csv
+  Round 2,draw,audience.csv,2.csv
+  Round 3,loss,audience.csv,3.csv
+
+  """
+
+const inputs = "--rates rates --contract contract --season club/season.csv"
+const left_out = "sponsor-invoice: left out the rows for \"Banco Ipê\", first in \"Round 1\"\n"
+
+fn with_season(terms: Str?, scene: fn()) {
+  files = [
+    ("rates", rates),
+    ("contract", contract),
+    ("club/season.csv", three_rounds),
+    ("club/audience.csv", audience),
+    ("club/1.csv", appearances),
+    ("club/2.csv", appearances),
+    ("club/3.csv", appearances),
+  ]
+  scenarios.run(main.main, autostart: false, files: files.map(x => (x.0, x.1.bytes)), () => {
+    if terms is some(agreed) {
+      replace_in("contract", `"bonuses"`, "\"season\": {agreed}, \"bonuses\"")
+    }
+
+    scene()
+  })
+}
+
+fn replace_in(file: Str, before: Str, after: Str) {
+  write_file(file, (read_file(file) else panic("the season has this file")).replace(before, after))
+}
+
+fn add_round_4(match_result: Str, sheet: Str) {
+  write_file("club/4.csv", sheet)
+  write_file("club/season.csv", "{three_rounds}Round 4,{match_result},audience.csv,4.csv\n")
+}
+
+fn statement() -> Statement {
+  json.decode_strict<Statement>(run_command("{inputs} --json").stdout)
+}
+
+fn fees() -> List<Brl> { statement().matches.map(billed => billed.invoice.fee) }
+
+// Returns the lines that the command prints, with single spaces between their words.
+fn printed(options: Str = "") -> List<Text> {
+  outcome = run_command("{inputs} {options}")
+  expect outcome.exit_code == 0
+  outcome.stdout.lines().map(line => line.words().list().join(" "))
+}
+
+fn refusal(exit_code: Int, message: Str) -> CommandResult {
+  CommandResult { exit_code, stderr: "sponsor-invoice: {message}\n" }
+}
+
+test "a statement with no season terms" with scenarios {
+  expected = """
+    Season statement for Café Aurora
+
+    Match    Result     Exposure        Bonus  Adjustment  Season cut           Fee  Running total
+    Round 1  win     R$ 9.910,00  R$ 3.000,00  -R$ 910,00     R$ 0,00  R$ 12.000,00   R$ 12.000,00
+    Round 2  draw    R$ 9.910,00  R$ 1.000,00     R$ 0,00     R$ 0,00  R$ 10.910,00   R$ 22.910,00
+    Round 3  loss    R$ 9.910,00      R$ 0,00     R$ 0,00     R$ 0,00   R$ 9.910,00   R$ 32.820,00
+
+    Placement    Billed        Amount
+    shirt front    90 s  R$ 17.850,00
+    sleeve          0 s       R$ 0,00
+    LED board      84 s  R$ 11.880,00
+
+    Total  R$ 32.820,00
+
+    """
+  with_season(none, () => {
+    expect run_command(inputs) == CommandResult { stdout: expected, stderr: left_out }
+
+    write_file("club/season.csv", header)
+    expect printed().last() == "Total R$ 0,00"
+  })
+}
+
+test "the season cap cuts the later matches" with scenarios {
+  with_season(`{"matches": 4, "cap": 30000}`, () => {
+    expect statement().matches.map(billed => billed.invoice.season_cut) == [0, -2910, -4910]
+    expect fees() == [12_000, 8000, 5000]
+    expect printed().last_items(4)
+      == ["Total R$ 25.000,00", "", "Matches played 3 of 4", "Left under the cap R$ 5.000,00"]
+
+    add_round_4("win", appearances)
+    expect printed()
+      .has("Round 4 win R$ 9.910,00 R$ 3.000,00 -R$ 910,00 -R$ 7.000,00 R$ 5.000,00 R$ 30.000,00")
+    expect printed().last_items(4)
+      == ["Total R$ 30.000,00", "", "Matches played 4 of 4", "Left under the cap R$ 0,00"]
+  })
+}
+
+test "with no match floor, the season cap can cut a fee to nothing" with scenarios {
+  with_season(`{"matches": 3, "cap": 20000.01}`, () => {
+    replace_in("contract", `"floor": 5000.00,`, "")
+    expect fees() == [12_000, 8000.01, 0]
+  })
+}
+
+test "a season cap with room for just the floors makes each fee the floor" with scenarios {
+  with_season(`{"matches": 4, "cap": 20000}`, () => { expect fees() == [5000, 5000, 5000] })
+}
+
+test "a shortfall is due once all the matches are listed" with scenarios {
+  with_season(`{"matches": 4, "floor": 50000}`, () => {
+    expect printed().last_items(5)
+      == ["", "Total R$ 32.820,00", "", "Matches played 3 of 4", "Still to earn R$ 17.180,00"]
+
+    add_round_4("loss", appearances.lines()[0])
+    expect run_command(inputs).stderr
+      == left_out
+        + "sponsor-invoice: warning: no appearance is for \"Café Aurora\" in \"Round 4\"\n"
+    expect fees() == [12_000, 10_910, 9910, 5000]
+    expect printed().last_items(4)
+      == ["Shortfall R$ 12.180,00", "Total R$ 50.000,00", "", "Matches played 4 of 4"]
+
+    replace_in("contract", "50000", "37820")
+    expect printed().last_items(4) == ["", "Total R$ 37.820,00", "", "Matches played 4 of 4"]
+  })
+}
+
+test "each left-out sponsor is named once, with the first match that has it" with scenarios {
+  with_season(none, () => {
+    replace_in("club/2.csv", "Banco Ipê", "Rádio Sul")
+    replace_in("club/3.csv", "Banco Ipê", "BANCO IPÊ")
+    expect run_command(inputs).stderr
+      == left_out + "sponsor-invoice: left out the rows for \"Rádio Sul\", first in \"Round 2\"\n"
+  })
+}
+
+test "a path can lead below or above the sheet's folder" with scenarios {
+  (written, file) = each(("away/3.csv", "club/away/3.csv"), ("../logs/3.csv", "logs/3.csv"))
+  with_season(none, () => {
+    remove_file("club/3.csv")
+    write_file(file, appearances)
+    replace_in("club/season.csv", "3.csv", written)
+    expect statement().total == 32_820
+  })
+}
+
+test "a mistake in the season sheet is refused, with its line" with scenarios {
+  (file, before, after, message) = each(
+    ("club/season.csv", "Round 3", "ROUND 1", "line 4: the match ROUND 1 is already listed"),
+    (
+      "club/season.csv",
+      "3.csv",
+      "1.csv",
+      "line 4: 1.csv is already an earlier match's appearances",
+    ),
+    (
+      "club/season.csv",
+      "loss",
+      "won",
+      "result: must be one of the allowed values (win, draw, loss), on line 4",
+    ),
+    (
+      "contract",
+      `"matches": 4`,
+      `"matches": 2`,
+      "line 4: the contract's season has only 2 matches",
+    ),
+  )
+  with_season(`{"matches": 4}`, () => {
+    replace_in(file, before, after)
+    expect run_command(inputs) == refusal(1, "club/season.csv: {message}")
+  })
+}
+
+test "a mistake in any match stops everything, and names the match" with scenarios {
+  (before, after, message) = each(
+    (
+      "TV,Café Aurora,shirt front,0:10",
+      "TV,Cafe Aurora,shirt front,0:10",
+      `club/3.csv: line 2: the sponsor "Cafe Aurora" nearly matches the contract's "Café Aurora"`,
+    ),
+    ("sleeve", "socks", "socks on TV from 0:01:30 to 0:01:32: the rate card has no such placement"),
+  )
+  with_season(none, () => {
+    replace_in("club/3.csv", before, after)
+    expect run_command(inputs) == refusal(1, "Round 3: {message}")
+  })
+}
+
+test "a file that can't be read exits with 2, and names any match that needs it" with scenarios {
+  (file, named) = each(
+    ("club/3.csv", "Round 3: "),
+    ("club/audience.csv", "Round 1: "),
+    ("club/season.csv", ""),
+    ("contract", ""),
+  )
+  with_season(none, () => {
+    write_file(file, [0xff])
+    expect run_command(inputs) == refusal(2, "{named}{file}: it isn't UTF-8 text")
+
+    remove_file(file)
+    expect run_command(inputs) == refusal(2, "{named}{file}: no such file or folder")
+  })
+}
+
+test "a path that no file can have exits with 2" with scenarios {
+  with_season(none, () => {
+    replace_in("club/season.csv", "3.csv", "3\u{0}.csv")
+    expect run_command(inputs) == refusal(2, `Round 3: club/3\x00.csv: not a file's name`)
+  })
+}
+
+test "a lone match's option is wrong beside --season" with scenarios {
+  option = each("--audience club/audience.csv", "--appearances club/1.csv", "--result win")
+  with_season(none, () => {
+    expect run_command("{inputs} {option}") == refusal(
+      2,
+      "--season can't be given with --audience, --appearances or --result (see --help)",
+    )
+  })
+}
