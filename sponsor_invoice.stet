@@ -103,7 +103,7 @@ pub fn bill(
   billing.bill(card, contract, broadcasts, match_result)
 }
 
-// Adds up a season's matches so far. The statement includes each one's invoice.
+// Adds up a season's matches so far. The statement's `invoice_of(name)` finds one's invoice.
 pub fn statement(season: Season) -> Statement fails Problem {
   claim same as statements.statement
 

@@ -1,5 +1,6 @@
 // Adds up a season's invoices, and applies the season floor.
 import json { Json }
+import unicode
 import ./billing { Invoice, Line, Problem }
 import ./contracts { SeasonTerms }
 import ./money { Amount, Brl }
@@ -30,6 +31,16 @@ pub data Statement {
 }
 
 pub Statement is Json
+
+// Returns the invoice of the match with this name, whatever its case.
+pub fn Statement.invoice_of(self, name: Str) -> Invoice? {
+  key = unicode.name_key(name)
+  billed = try @matches.first_where(billed => {
+    billed.invoice.match_name is some(listed) and unicode.name_key(listed) == key
+  })
+
+  billed.invoice
+}
 
 // Returns the statement for the matches so far. It fails if a placement's total is too large, which
 // can happen under a cap too.

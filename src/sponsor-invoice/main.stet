@@ -2,24 +2,28 @@
 import cli
 import io
 import settings
-import sponsor_invoice { Contract, MatchResult, Season, SponsorLog }
+import sponsor_invoice { Contract, Invoice, MatchResult, Season, SponsorLog, Statement }
 import system
 import unicode
 
 // Prints a sponsor's invoice for its time on screen during one match, or a season's statement.
 data Options {
-  rates: cli.File,             // the rate card, in JSON
-  contract: cli.File,          // the sponsor's contract, in JSON
-  audience: cli.File?,         // each broadcast's viewers by minute, in CSV
-  appearances: cli.File?,      // the timed logo appearances, in CSV
+  rates: cli.File,  // the rate card, in JSON
+  contract: cli.File,  // the sponsor's contract, in JSON
+  audience: cli.File?,  // each broadcast's viewers by minute, in CSV
+  appearances: cli.File?,  // the timed logo appearances, in CSV
   match_result: MatchResult?,  // how the match ended for the club
-  season: cli.File?,           // the matches so far, in CSV, in place of the three options above
-  as_json: Bool,               // print JSON in place of a table
+  season: cli.File?,  // the matches so far, in CSV, in place of the three options above
+  match_name: Text?,  // with --season, print this match's invoice in place of the statement
+  as_json: Bool,  // print JSON in place of a table
 }
   where season is none or (audience is none and appearances is none and match_result is none),
-    "--season can't be given with --audience, --appearances or --result"
+    "--season can't be given with --audience, --appearances or --result",
+    match_name is none or season is not none, "--match needs --season"
 
-Options is cli.Cli { match_result as "--result", as_json as "--json" }
+Options is cli.Cli {
+  match_result as "--result", match_name as "--match NAME", as_json as "--json"
+}
 
 // Each holds the message for the user.
 type Failure = wrong_option(Text) | bad_input(Text) | read_failed(Text) | write_failed(Text)
@@ -83,6 +87,10 @@ fn lone_match_output(options: Options) -> Text {
     Log.line("sponsor-invoice: warning: no appearance is for {contract.sponsor}")
   }
 
+  invoice_output(invoice, options)
+}
+
+fn invoice_output(invoice: Invoice, options: Options) -> Text {
   if options.as_json { sponsor_invoice.as_json(invoice) } else { sponsor_invoice.as_text(invoice) }
 }
 
@@ -151,8 +159,18 @@ fn season_output(options: Options) -> Text {
     fail Failure.bad_input("{problem}")
   }
 
+  output = statement_output(statement, options)
   for notice in notices { Log.line("sponsor-invoice: {notice}") }
-  if options.as_json {
+  output
+}
+
+// Returns the whole statement, or the invoice that --match names.
+fn statement_output(statement: Statement, options: Options) -> Text {
+  if options.match_name is some(name) {
+    invoice = statement.invoice_of(name)
+      else fail Failure.wrong_option("--match: the season sheet has no match named {name}")
+    invoice_output(invoice, options)
+  } else if options.as_json {
     sponsor_invoice.statement_as_json(statement)
   } else {
     sponsor_invoice.statement_as_text(statement)

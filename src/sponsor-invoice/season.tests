@@ -194,7 +194,8 @@ test "a mistake in any match stops everything, and names the match" with scenari
   )
   with_season(none, () => {
     replace_in("club/3.csv", before, after)
-    expect run_command(inputs) == refusal(1, "Round 3: {message}")
+    expect run_command("{inputs} {each("", "--match 'Round 1'")}")
+      == refusal(1, "Round 3: {message}")
   })
 }
 
@@ -228,5 +229,59 @@ test "a lone match's option is wrong beside --season" with scenarios {
       2,
       "--season can't be given with --audience, --appearances or --result (see --help)",
     )
+  })
+}
+
+test "--match prints one invoice, which later matches don't change" with scenarios {
+  expected = """
+    Exposure invoice for Café Aurora: Round 2
+
+    Placement              On screen  Glimpses  Outranked  Billed        Amount
+    shirt front                 30 s       0 s        0 s    30 s   R$ 5.950,00
+    sleeve                       2 s       2 s        0 s     0 s       R$ 0,00
+    LED board                   33 s       0 s        5 s    28 s   R$ 3.960,00
+
+    Exposure                                                        R$ 9.910,00
+    Bonus for a draw                                                R$ 1.000,00
+    Cut to the season cap                                          -R$ 2.910,00
+    Fee                                                             R$ 8.000,00
+
+    """
+  with_season(`{"matches": 4, "cap": 30000}`, () => {
+    in_json = sponsor_invoice.as_json(statement().matches[1].invoice)
+    add_round_4("win", appearances)
+    rows = (read_file("club/season.csv") else panic("it was just written")).lines()
+    for matches in 2..=4 {
+      write_file("club/season.csv", rows[..matches + 1].join("\n"))
+      expect run_command("{inputs} --match 'round 2'")
+        == CommandResult { stdout: expected, stderr: left_out }
+      expect run_command("{inputs} --match 'round 2' --json").stdout == in_json
+    }
+  })
+}
+
+test "an invoice has the season's cut after the match's own" with scenarios {
+  with_season(`{"matches": 4, "cap": 30000}`, () => {
+    add_round_4("win", appearances)
+    expect printed("--match 'Round 4'").last_items(3)
+      == ["Cut to the cap -R$ 910,00", "Cut to the season cap -R$ 7.000,00", "Fee R$ 5.000,00"]
+  })
+}
+
+test "a shortfall isn't on the last match's invoice" with scenarios {
+  with_season(`{"matches": 3, "floor": 50000}`, () => {
+    expect printed("--match 'Round 3'").last_items(3)
+      == ["Exposure R$ 9.910,00", "Bonus for a loss R$ 0,00", "Fee R$ 9.910,00"]
+  })
+}
+
+test "--match is wrong with an unknown name, or without --season" with scenarios {
+  with_season(`{"matches": 4, "cap": 30000}`, () => {
+    expect run_command("{inputs} --match 'Round 9'")
+      == refusal(2, "--match: the season sheet has no match named Round 9 (see --help)")
+
+    lone = "--audience club/audience.csv --appearances club/1.csv --result win"
+    expect run_command("--rates rates --contract contract {lone} --match 'Round 1'")
+      == refusal(2, "--match needs --season (see --help)")
   })
 }
