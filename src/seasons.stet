@@ -17,6 +17,9 @@ pub type Season {
   claim @fees.units == @invoices.sum(invoice => invoice.fee.units)
   claim every invoice in @invoices { is_sound(invoice, @card, @contract) }
   claim if @contract.season is some(terms) { @invoices.size <= terms.matches }
+  claim every key: Text {
+    @name_keys.has(key) == any invoice in @invoices { key_of(invoice) == key }
+  }
 
   // The matches to come can all pay their floors without passing the cap.
   claim if @contract.season is some(terms) and terms.cap is some(cap) {
@@ -34,6 +37,21 @@ spec fn is_sound(invoice: Invoice, card: RateCard, contract: Contract) -> Bool {
     and invoice.fee >= contract.floor
     and if contract.cap is some(cap) { invoice.fee <= cap }
 }
+
+// The fee in centavos, after the earlier invoices, of a match that would pay `alone` by itself.
+spec fn fee_after(earlier: [Invoice], alone: Amount, contract: Contract) -> Int {
+  terms = contract.season else return alone.units
+  cap = terms.cap else return alone.units
+  to_come = terms.matches - (earlier.size + 1)
+  committed = earlier.sum(invoice => invoice.fee.units) + to_come * contract.floor.units
+  if committed + alone.units > cap.units { cap.units - committed } else { alone.units }
+}
+
+spec fn Season.has_match(self, name: Str) -> Bool {
+  any invoice in @invoices { key_of(invoice) == unicode.name_key(name) }
+}
+
+spec fn key_of(invoice: Invoice) -> Text { unicode.name_key(invoice.match_name else "") }
 
 pub type SeasonProblem =
   | repeated_match(name: Text)
@@ -60,6 +78,33 @@ pub fn Season.new(take card: RateCard, take contract: Contract) -> Season {
 // Bills the match that was played next. One that's refused leaves the season as it was.
 pub fn Season.add_match(edit self, name: Name, broadcasts: [Broadcast], match_result: MatchResult)
     fails SeasonProblem {
+  spec earlier = old @invoices
+  spec lone_terms = Contract { ..old @contract, season: none }
+  spec is_new = not (old self).has_match(name)
+  spec has_room = if (old @contract).season is some(terms) { earlier.size < terms.matches }
+
+  // No earlier invoice ever changes.
+  claim @card == old @card and @contract == old @contract
+  claim if succeeds {
+    @invoices.size == earlier.size + 1 and @invoices[..earlier.size] == earlier
+  }
+
+  claim if fails { identical(self, old self) }
+
+  claim if succeeds { is_new and has_room }
+  claim if is_new and has_room and bill(@card, lone_terms, broadcasts, match_result) returns alone {
+    succeeds == ((old @fees).units + fee_after(earlier, alone.fee, @contract) <= Int.max_value())
+  }
+
+  // The invoice is the lone match's, but for its name and the cut.
+  claim if succeeds {
+    added = @invoices[earlier.size]
+    bill(@card, lone_terms, broadcasts, match_result) returns alone
+      and added
+        == Invoice { ..alone, match_name: name, season_cut: added.season_cut, fee: added.fee }
+      and added.fee.units == fee_after(earlier, alone.fee, @contract)
+  }
+
   key = unicode.name_key(name)
   if @name_keys.has(key) { fail SeasonProblem.repeated_match(name) }
   if @contract.season is some(terms) and @invoices.size == terms.matches {
