@@ -1,6 +1,6 @@
 import ./broadcasts { Broadcast }
 import ./contracts { Contract }
-import ./rate_card { Placement, RateCard }
+import ./rate_card { Placement }
 import ./samples { card, season_of, shirt }
 
 test "a statement has running totals, and each placement's amount before any cut" {
