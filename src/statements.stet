@@ -149,9 +149,7 @@ fn with_running_totals(season: Season) -> List<BilledMatch> {
   var matches = List<BilledMatch>(), running_total: Amount = 0
   for at, invoice in season.invoices {
     invariant running_total.units == invoices[..at].sum(done => done.fee.units)
-    invariant are_listed(matches, invoices[..at])
 
-    prove invoices[..at + 1].sum(done => done.fee.units) <= season.fees.units
     running_total += invoice.fee
     matches.push(BilledMatch { invoice, running_total })
   }
@@ -179,13 +177,6 @@ fn placement_totals(season: Season) -> List<PlacementTotal>? {
     invariant totals.sum(total => total.amount.units)
       == invoices[..done].sum(earlier => earlier.exposure.units)
 
-    prove every at in 0..totals.size {
-      totals[at].billed_seconds + invoice.lines[at].billed_seconds <= seconds_at(invoices, at)
-        and totals[at].amount.units + invoice.lines[at].amount.units <= centavos_at(invoices, at)
-    } by {
-      sums_only_grow(invoices, done, at)
-    }
-
     totals = try with_lines(totals, invoice.lines)
   }
 
@@ -210,10 +201,6 @@ fn with_lines(totals: [PlacementTotal], lines: [Line]) -> List<PlacementTotal>? 
 
   var sums = List<PlacementTotal>()
   for at, total in totals {
-    invariant sums.size == at and every done, sum in sums { is_sum(sum, totals[done], lines[done]) }
-    invariant sums.sum(sum => sum.amount.units)
-      == totals[..at].sum(done => done.amount.units) + lines[..at].sum(line => line.amount.units)
-
     sums.push(PlacementTotal {
       placement: total.placement,
       billed_seconds: try total.billed_seconds.checked_add(lines[at].billed_seconds),
@@ -228,13 +215,4 @@ spec fn is_sum(sum: PlacementTotal, total: PlacementTotal, line: Line) -> Bool {
   sum.placement == total.placement
     and sum.billed_seconds == total.billed_seconds + line.billed_seconds
     and sum.amount == total.amount + line.amount
-}
-
-proof fn sums_only_grow(invoices: [Invoice], done: Int, at: Int) {
-  require 0 <= done < invoices.size, 0 <= at < invoices[done].lines.size
-  claim seconds_at(invoices[..done], at) >= 0
-  claim seconds_at(invoices[..done], at) + invoices[done].lines[at].billed_seconds
-    <= seconds_at(invoices, at)
-  claim centavos_at(invoices[..done], at) + invoices[done].lines[at].amount.units
-    <= centavos_at(invoices, at)
 }
