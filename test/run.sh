@@ -1,6 +1,7 @@
 #!/bin/sh
 # Builds the command, and runs it on far more data than a match has: ten broadcasts of four hours,
-# with 20 placements that are logged in 1.44 million records.
+# with 20 placements that are logged in 1.44 million records. Then it bills a season of 38 matches
+# that each have one of those broadcasts.
 set -eu
 
 scratch=$(mktemp -d)
@@ -36,3 +37,21 @@ awk 'BEGIN {
 cat invoice
 grep -q '^place19  *72000 s  *0 s  *72000 s  *0 s  *R\$ 0,00$' invoice
 grep -q '^Fee  *R\$ 72\.000\.000,00$' invoice
+
+# The season's files aren't arguments, so this also tries the limits in package.stet.
+mkdir season logs
+head -n 144001 appearances.csv > logs/feed0.csv
+echo 'match,result,audience,appearances' > season/matches.csv
+for round in $(seq 38); do
+  ln logs/feed0.csv "logs/$round.csv"
+  echo "Round $round,draw,$scratch/audience.csv,../logs/$round.csv" >> season/matches.csv
+done
+echo '{"sponsor": "Aurora", "floor": 1000, "season": {"matches": 38, "cap": 100000000}}' > contract.json
+
+./sponsor-invoice --rates rates.json --contract contract.json --season season/matches.csv > statement
+
+# Each match earns R$ 7,200,000. Thirteen pay that, and the next keeps back 24 floors.
+cat statement
+grep -q '^Round 14 .* R\$ 6\.376\.000,00  *R\$ 99\.976\.000,00$' statement
+grep -q '^place20  *273600 s  *R\$ 273\.600\.000,00$' statement
+grep -q '^Total  *R\$ 100\.000\.000,00$' statement
