@@ -1,6 +1,6 @@
 # Sponsor Exposure Invoice
 
-A Stet library, with a small command, that turns a football sponsor's seconds on screen into an invoice for one match.
+A Stet library, with a small command, that turns a football sponsor's seconds on screen into an invoice for one match, or a statement for a season.
 
 It joins each placement's brief interruptions, discards the appearances that are still too short, and bills each remaining second at the most valuable placement on screen:
 
@@ -36,7 +36,7 @@ Start from the files in example/:
 | File | What it has |
 |-|-|
 | rates.json | The longest interruption that's joined, and the shortest appearance that earns. Each placement's `rate`, in reais for one second before a million viewers. A weight for each band of size, for each position, and for 0, 1, 2… competing logos, where the last covers any more. |
-| contract.json | The `sponsor`, and optionally a `floor`, a `cap` and `bonuses` for a `win`, a `draw` or a `loss`. |
+| contract.json | The `sponsor`, and optionally a `floor`, a `cap` and `bonuses` for a `win`, a `draw` or a `loss`. It may also have `season` terms, as season-contract.json does. |
 | audience.csv | Each broadcast's viewers in every minute, from minute 0. |
 | appearances.csv | A row for each time that a logo was seen. `start` and `end` are whole seconds from the start of that broadcast, as `1:02:03`, `62:03` or `3723`, so 0:10 to 0:20 is ten seconds. `screen_percent` is the logo's share of the screen, and `position` is `center`, `edge` or `corner`. |
 
@@ -44,11 +44,46 @@ Write an amount of money with no thousands separator and at most two digits afte
 
 Files are UTF-8. A sheet can use commas, or semicolons with decimal commas. Rows of blank cells are skipped, above the header or below it, and still count in line numbers. The appearances can cover all the sponsors: the command names those that it left out on standard error, so look there for a misspelling.
 
-A row's sponsor matches the contract's whatever its case. One that doesn't match, but has the same letters and digits in the same order, apart from case and accents, is a near miss, as `Cafe Aurora` and `CAFÉ-AURORA` are. The sheet is then refused, with the first such line and both spellings. An invisible character is shown by its code, as in `Café<U+00A0>Aurora`. A name with no letter or digit is never a near miss. There are two limits:
+A row's sponsor matches the contract's whatever its case. One that doesn't match, but has the same letters and digits in the same order, apart from case and accents, is a near miss, as `Cafe Aurora` and `CAFÉ-AURORA` are. º and ª count as symbols. The sheet is then refused, with the first such line and both spellings. An invisible character is shown by its code, as in `Café<U+00A0>Aurora`. A name with no letter or digit is never a near miss. There are two limits:
 - A wrong letter isn't caught. `Café Aurroa` is left out as another sponsor.
 - Two real sponsors need names that differ in a letter or a digit.
 
 A quoted cell can have several lines. But if its opening and closing quotes would each stand alone in a cell, were they plain text, they're ditto marks (`"`), and the sheet is refused whatever those rows hold. Other stray quotes, as in `"replay` on one line and `55"` on a later one, are only caught if they join a valid row to another or to the header. So they can still hide a row if it, or the one that it's joined to, is also malformed.
+
+## A season
+`--season` takes the place of `--audience`, `--appearances` and `--result`, and prints a statement:
+
+    tmp/main --rates example/rates.json --contract example/season-contract.json \
+      --season example/season.csv
+
+```text
+Season statement for Café Aurora
+
+Match    Result     Exposure        Bonus  Adjustment    Season cut           Fee  Running total
+Round 1  win     R$ 9.910,00  R$ 3.000,00  -R$ 910,00       R$ 0,00  R$ 12.000,00   R$ 12.000,00
+Round 2  draw    R$ 8.460,00  R$ 1.000,00     R$ 0,00  -R$ 1.460,00   R$ 8.000,00   R$ 20.000,00
+
+Placement    Billed        Amount
+shirt front    55 s  R$ 13.450,00
+sleeve         10 s     R$ 960,00
+LED board      28 s   R$ 3.960,00
+
+Total               R$ 20.000,00
+
+Matches played            2 of 4
+Still to earn        R$ 5.000,00
+Left under the cap  R$ 10.000,00
+```
+
+Add `--match "Round 2"` to print that match's invoice instead. `--json` works for both, and the statement's JSON includes each match's invoice. A mistake in any match stops everything, even with `--match`, and the refusal names the match.
+
+The season sheet has a row for each match so far, in the order played. Its columns are `match` (its name), `result`, `audience` and `appearances`. The last two are paths, relative to the sheet's folder, and the command reads whatever files they name. The sheet follows the other sheets' rules, and may have no rows. It's refused for a blank or repeated name, more rows than the season has matches, or an appearances path that's written twice. Matches may share an audience sheet. Take care over two things:
+- Copies of an appearances sheet under other names aren't caught, and each is billed.
+- New matches go at the end. A match's fee depends on those above it, so a row that's put among them can change invoices that were already sent.
+
+A contract's season terms are written as `"season": {"matches": 38, "floor": 2000000, "cap": 9000000}`, where the floor and the cap are optional. The cap can't be under the season floor, or under `matches` times the match floor. A contract with season terms can't be billed for a lone match, and one without them can be billed over any number of matches.
+- **The cap.** Each match is billed with its own bonus, floor and cap. Its fee is then cut, if need be, to the season cap, less the earlier fees, less one match floor for each match still to come. The placements' amounts stay as they were.
+- **The floor.** Once all the matches are listed, any amount by which their fees miss the season floor is due as a shortfall. It's on the statement, and on no invoice. Until then, the statement only shows what's still to earn.
 
 ## The library
 Add it from your own project's top folder, where DIR is the folder that has this README:
@@ -71,7 +106,24 @@ fn invoice_for_a_win(rates: Str, terms: Str, audience: Str, appearances: Str) ->
 }
 ```
 
-The readers and `bill` fail on a mistake in the data, and `"{e}"` says what it is. `as_json` writes the invoice as JSON. You can also build the inputs as values, as [example/demo.stet](example/demo.stet) does. [sponsor_invoice.stet](sponsor_invoice.stet) has every type and function that a caller can import.
+For a season, add its matches to a `Season` in the order played. Here `sheet_at` returns the text at a path that the season sheet gives:
+
+```stet
+fn season_so_far(rates: Str, terms: Str, matches: Str, sheet_at: fn(Str) -> Text) -> Text {
+  contract = sponsor_invoice.read_contract(terms)
+  var season = sponsor_invoice.Season.new(sponsor_invoice.read_rate_card(rates), contract)
+  for row in sponsor_invoice.read_season(matches, contract) {
+    audiences = sponsor_invoice.read_audience(sheet_at(row.audience))
+    log = sponsor_invoice.read_appearances(sheet_at(row.appearances), contract.sponsor, audiences)
+    for name in log.other_sponsors { Log.line("{row.name}: left out the rows for {name}") }
+    season.add_match(row.name, log.broadcasts, row.match_result)
+  }
+
+  sponsor_invoice.statement_as_text(sponsor_invoice.statement(season))
+}
+```
+
+The readers, `bill`, `add_match` and `statement` fail on a mistake in the data, and `"{e}"` says what it is. A statement's `invoice_of(name)` finds one match's invoice. `as_json` and `statement_as_json` write JSON. You can also build the inputs as values, as [example/demo.stet](example/demo.stet) does. [sponsor_invoice.stet](sponsor_invoice.stet) has every type and function that a caller can import.
 
 ## What's proved
 These hold for every invoice that `bill` returns:
@@ -85,10 +137,18 @@ These hold for every invoice that `bill` returns:
 - The lines, the bonus and the adjustment add up to the fee. It's between the floor and the cap, and is only ever adjusted to one of them.
 
 These say when there is an invoice:
-- `bill` refuses a repeated broadcast (even as `TV` and `tv`), an unknown placement, an appearance with no audience figure, and a match whose lines and bonus come to more than R$ 92,233,720,368,547,758.07. It bills every other match.
-- A realistic match is never too large. That covers up to 20 broadcasts of six hours and 200 million viewers each, 100 placements at R$ 10,000, weights of 10 and a bonus of R$ 1 billion.
+- `bill` refuses a contract with season terms, a repeated broadcast (even as `TV` and `tv`), an unknown placement, an appearance with no audience figure, and a match whose lines and bonus come to more than R$ 92,233,720,368,547,758.07. It bills every other match.
+- A realistic match is never too large by itself. That covers up to 20 broadcasts of six hours and 200 million viewers each, 100 placements at R$ 10,000, weights of 10 and a bonus of R$ 1 billion.
 - The invoice is the same however each broadcast's records are split into adjoining ones, ordered or repeated. None of that turns an invoice into a refusal, or a refusal into an invoice.
 - `bill` always ends. The library's own indexes and arithmetic never go out of range, apart from one sum that's checked at run time.
+
+These hold for every `Season`, and every statement that `statement` returns:
+- Adding a match never changes an earlier match's invoice, and a match that's refused changes nothing.
+- A match's invoice is the one that `bill` gives without the season terms, apart from its name, its season cut and its fee. The fee is cut just as far as the rule for the cap says, and not at all if there's no season cap.
+- Each invoice adds up with its season cut, and its fee is between the match floor and cap.
+- The total is the fees and the shortfall. It's never over the season cap, nor under the season floor once all the matches are in. The shortfall is exactly what the fees miss that floor by, and is zero until then.
+- The statement has each invoice unchanged, and the running totals are the sums of their fees. Each placement's seconds and amount are the sums of its invoice lines, and the placements' amounts add up to the matches' exposures. The matches played, what's still to earn and what's left under the cap are exact too.
+- A match is refused if its name is repeated, or the season already has all its matches. Otherwise one that `bill` would bill is added, unless the fees would pass the largest amount above. `statement` only fails if a placement's amount or seconds are too large to hold.
 
 Once a row of the appearances sheet has been parsed, it's added unchanged to the broadcast that it names if it's the sponsor's, and changes no broadcast if it isn't. That step refuses it only if it doesn't end after its start, or is the sponsor's and names no known broadcast. The proof covers one row. The loop over the rows, the list of names that it looks in, and the check for a near miss that comes next are only tested.
 
@@ -96,7 +156,7 @@ The proofs take Stet's own packages as correct, including its big integers and i
 
 ## What's checked at run time
 - That a line's total seconds fit in an Int. Passing that would take more audience figures than memory holds.
-- That a sheet's header row is still there when it's read a second time.
+- That a sheet's header row is still there when it's read a second time, and the command's options when it reads them again for a season.
 - That a value which a caller builds is valid for its type, such as an Appearance that ends after its start, or a Line whose seconds add up. The readers refuse a bad value, and building one panics.
 
 ## What's only tested
@@ -106,7 +166,8 @@ The proofs take Stet's own packages as correct, including its big integers and i
 - That a bad row, or a skipped or repeated minute, stops the invoice wherever it is in a sheet.
 - That an extra column never changes what's read, that two ditto marks never hide a row, and that other stray quotes can't join one valid row to another.
 - That an amount of money is read as it was written, or refused. Generated amounts are tried in every field, with and without separators.
+- Reading the season sheet, its refusals, and finding a match's invoice by its name. Generated seasons are also compared with a slow model.
 - Which mistake a refusal names, and its wording.
-- Printing the invoice, apart from the Outranked number, and all that the command does.
+- Printing an invoice or a statement, apart from the Outranked number, and all that the command does.
 - That a new project can add the library. A script follows the steps above.
-- Size: a script bills 1.44 million records, which takes about a second and 200 MB.
+- Size: a script bills 1.44 million records, which takes about a second and 200 MB, and then a season of 38 matches with 144,000 records each. A season holds one match's records at a time.

@@ -11,10 +11,10 @@ stet new accounts tool empty
 cd accounts
 stet add "$library" "$(sed -n 's/^    stet add DIR //p' "$library/README.md")"
 
-# Prints README.md's block in the given language.
-readme_block() { sed -n '/^```'"$1"'$/,/^```$/p' "$library/README.md" | sed '1d;$d'; }
+# Prints README.md's blocks in the given language.
+readme_block() { sed -n '/^```'"$1"'$/,/^```$/p' "$library/README.md" | sed '/^```/d'; }
 
-# Given the example match, README.md's code writes the invoice that README.md shows.
+# Given the examples, README.md's code writes the invoice and the statement that README.md shows.
 cp "$library"/example/*.json "$library"/example/*.csv src/
 readme_block stet > src/main.stet
 cat >> src/main.stet <<'END'
@@ -23,10 +23,23 @@ const example_rates: Str = embed "rates.json"
 const example_contract: Str = embed "contract.json"
 const example_audience: Str = embed "audience.csv"
 const example_appearances: Str = embed "appearances.csv"
+const season_contract: Str = embed "season-contract.json"
+const season_sheet: Str = embed "season.csv"
+const second_appearances: Str = embed "appearances-2.csv"
+
+fn example_sheet(path: Str) -> Text {
+  match path {
+    "audience.csv" => example_audience
+    "appearances.csv" => example_appearances
+    "appearances-2.csv" => second_appearances
+    else => panic("the example's season names no other sheet")
+  }
+}
 
 fn main() {
   text = invoice_for_a_win(example_rates, example_contract, example_audience, example_appearances)
-  Console.print(text.trim_suffix("\n"))
+  statement = season_so_far(example_rates, season_contract, season_sheet, example_sheet)
+  Console.print((text + statement).trim_suffix("\n"))
 }
 END
 stet run > invoice
