@@ -8,14 +8,14 @@ import unicode
 
 // Prints a sponsor's invoice for its time on screen during one match, or a season's statement.
 data Options {
-  rates: cli.File,  // the rate card, in JSON
-  contract: cli.File,  // the sponsor's contract, in JSON
-  audience: cli.File?,  // each broadcast's viewers by minute, in CSV
-  appearances: cli.File?,  // the timed logo appearances, in CSV
+  rates: cli.File,             // the rate card, in JSON
+  contract: cli.File,          // the sponsor's contract, in JSON
+  audience: cli.File?,         // each broadcast's viewers by minute, in CSV
+  appearances: cli.File?,      // the timed logo appearances, in CSV
   match_result: MatchResult?,  // how the match ended for the club
-  season: cli.File?,  // the matches so far, in CSV, in place of the three options above
-  match_name: Text?,  // with --season, print this match's invoice in place of the statement
-  as_json: Bool,  // print JSON in place of a table
+  season: cli.File?,           // the matches so far, in CSV, in place of the three options above
+  match_name: Text?,           // with --season, print just this match's invoice
+  as_json: Bool,               // print JSON in place of a table
 }
   where season is none or (audience is none and appearances is none and match_result is none),
     "--season can't be given with --audience, --appearances or --result",
