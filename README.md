@@ -156,7 +156,7 @@ The proofs take Stet's own packages as correct, including its big integers and i
 
 ## What's checked at run time
 - That a line's total seconds fit in an Int. Passing that would take more audience figures than memory holds.
-- That a sheet's header row is still there when it's read a second time, and the command's options when it reads them again for a season.
+- That a sheet's header row is still there when it's read a second time.
 - That a value which a caller builds is valid for its type, such as an Appearance that ends after its start, or a Line whose seconds add up. The readers refuse a bad value, and building one panics.
 
 ## What's only tested

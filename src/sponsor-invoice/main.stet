@@ -99,8 +99,8 @@ data ListedMatch { name: Text, match_result: MatchResult, files: MatchFiles }
 // The season sheet is read as a config, so that the limits in package.stet allow the files that it
 // names and no others. That can't capture a variable, so it gets the options again.
 fn load_contract_and_season() -> (Contract, List<ListedMatch>) {
-  options = cli.given<Options>() catch _ { panic("main has read the same options") }
-  sheet = options.season else panic("this is only called with --season")
+  options = cli.given<Options>() catch e { fail Failure.wrong_option("{e}") }
+  sheet = options.season else fail needed("--season")
   contract = load_config(given(options.contract), text => sponsor_invoice.read_contract(text))
   rows = load_config(given(sheet), text => sponsor_invoice.read_season(text, contract))
   listed = rows.map(row => {
