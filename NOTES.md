@@ -1,7 +1,7 @@
 # Notes
 
 ## Open questions
-1. Should a season floor that's above `matches` times the match cap be refused? The matches can never reach it, so there's always a shortfall. Today it's accepted.
+None.
 
 ## Rules that must always hold
 1. A sponsor pays at most once for each second of each broadcast, at its most valuable visible placement.
@@ -9,13 +9,15 @@
 3. An appearance that's still under the minimum length after joining earns nothing.
 4. Splitting a continuous appearance into adjoining records never changes the fee.
 5. A match's fee is never under the contract's match floor or over its match cap, even after a season's cut.
-6. Every invoice and statement that the library makes adds up to the centavo. An invoice's placements, bonus, adjustment and season cut make its fee, and a statement's fees and shortfall make its total.
+6. Every invoice and statement that the library makes adds up to the centavo. An invoice's placements, bonus, adjustment and season cut make its fee, and a statement's fees and shortfall make its total. The broadcasts' rows add up to the placement or the exposure that they're under.
 7. An amount of money is read as it was written, or refused. One with a thousands separator never reaches an invoice.
 8. A line's glimpse, outranked and billed seconds add up to its seconds on screen, and none is negative.
 9. A row whose sponsor differs from the contract's only in case, accents, spacing or punctuation is counted, or stops the invoice. It's never left out.
 10. Two ditto marks never make a row disappear.
 11. Adding later matches never changes an earlier match's invoice.
 12. A season's total is never over its cap, nor under its floor once all its matches are in.
+13. Asking for the broadcasts' rows never changes the fee, or any other figure on the invoice.
+14. A row under a placement has exactly that broadcast's billed seconds, and its amount is less than a centavo from what they earned.
 
 ## Other rules
 - The seconds of a joined interruption count toward the minimum length, but aren't billed.
@@ -24,12 +26,13 @@
 - The contract's own `floor` and `cap` are for one match, and apply to the exposure of all its broadcasts plus the bonus.
 - A result bonus is a fixed amount for a win, a draw or a loss. It's added once for the match, even if the sponsor was never seen.
 - Each line is rounded once, over all the broadcasts, and half a centavo goes to the even one.
+- A placement's rows are rounded down, and the centavos that its line has left go one each to the rows that lost the most. In a tie, the broadcast that's listed first gets one. So a row can be a centavo from what that broadcast would be billed alone.
 - If two placements are worth the same in a second, the one that the rate card lists first is billed.
 - Where records of one placement overlap, the highest weight counts, so a repeated record changes nothing.
 - Records of one placement are joined even if their size, position or clutter differs. Each second keeps its own weight.
 - An appearance's length includes the seconds in which another placement outranks it. A glimpse outranks nothing.
 - Every placement on the rate card has a line, even if it earned nothing.
-- An invoice that a caller builds, or reads from JSON, has its amounts printed as given, even if they don't add up.
+- An invoice that a caller builds, or reads from JSON, has its amounts and its broadcasts' rows printed as given, even if they don't add up. A row's seconds and amount can't be negative.
 - A caller can't make a Line whose seconds don't add up. Reading one from JSON is refused, and building one panics.
 - In the sheets, a sponsor's or a broadcast's name matches whatever its case, but its accents count. A placement's name has to match the rate card exactly, once the spaces around its cell are dropped.
 - In a near miss, letters and digits are those of any script, including ². The ordinal signs º and ª count as symbols, so `1° Banco` and `1ª Banco` are near misses of `1º Banco`, and `1o Banco` isn't. A stroke counts as an accent, so ø is o, and æ counts as ae.
@@ -44,6 +47,7 @@
 - A sponsor with no appearances gets an invoice for its bonus or its floor, and the command warns of it.
 - A weight is 0 to 100, with up to four decimal places. A screen percent has up to two. Both may end in more zeros, so `1.000` is 1.
 - Earnings over about R$ 92 quadrillion are refused, even if there's a cap. So is a season whose fees, or whose amounts for one placement, add up to more than that.
+- A season floor above `matches` times the match cap is accepted, since it's a guarantee that the sponsor signed. It always ends in a shortfall.
 - What's left under the season cap is the cap less the season's total, with any shortfall. It includes the floors that are kept back for the matches to come.
 - A statement has a line for what's still to earn only while the fees are under the season floor.
 - A match that's billed in a season has its name on its invoice, with or without season terms. In JSON it also has a `season_cut`, which is zero or negative. A lone match's invoice has neither.
