@@ -51,6 +51,7 @@ pub type SheetError = sheets.SheetError
 
 pub type Invoice = billing.Invoice
 pub type Line = billing.Line
+pub type BroadcastRow = billing.BroadcastRow
 pub type Problem = billing.Problem
 
 // To bill a season, make one with `Season.new(card, contract)`, and call its
@@ -91,16 +92,18 @@ pub fn read_season(sheet: Str, contract: Contract) -> List<SeasonRow>
 }
 
 // Bills a lone match, unless the contract has season terms. Each broadcast has only this sponsor's
-// appearances, in any order.
+// appearances, in any order. With `by_broadcast`, the invoice and its lines have rows for what each
+// broadcast earned, in the order given.
 pub fn bill(
   card: RateCard,
   contract: Contract,
   broadcasts: [Broadcast],
   match_result: MatchResult,
+  by_broadcast: Bool = false,
 ) -> Invoice fails Problem {
   claim same as billing.bill
 
-  billing.bill(card, contract, broadcasts, match_result)
+  billing.bill(card, contract, broadcasts, match_result, by_broadcast)
 }
 
 // Adds up a season's matches so far. The statement's `invoice_of(name)` finds one's invoice.

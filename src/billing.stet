@@ -1,5 +1,5 @@
 // The library's entry point: `bill` turns a sponsor's appearances in one match into an invoice.
-part ordinary, splitting
+part breakdown, ordinary, splitting
 
 import big
 import json { Json }
@@ -9,15 +9,19 @@ import ./charges { Charge }
 import ./contracts { Contract, MatchResult }
 import ./money { Amount, Brl }
 import ./rate_card { Count, Look, Placement, RateCard, full_weight }
+import ./rounding
 import ./timecode { Timecode }
 import ./tracks { Appearance, shows }
 
+// `broadcasts` is only there if it was asked for. It has a row for each broadcast in which the
+// placement has a billed second.
 pub data Line {
   placement: Text,
   on_screen_seconds: Int,
   glimpse_seconds: Int,
   billed_seconds: Int,
   amount: Amount,
+  broadcasts: List<BroadcastRow>? = none,
 }
   where glimpse_seconds >= 0
       and billed_seconds >= 0
@@ -34,11 +38,13 @@ pub fn Line.outranked_seconds(self) -> Int {
 // `lines` has one for each placement on the rate card, and `exposure` is their total. `adjustment`
 // is positive if the floor raised the fee, and negative if the cap cut it. Only a match of a
 // season has a `match_name` and a `season_cut`, which is negative if the season cap cut the fee.
+// `broadcasts` is only there if it was asked for, and divides the exposure among all of them.
 pub data Invoice {
   sponsor: Text,
   match_name: Text? = none,
   lines: List<Line>,
   exposure: Amount,
+  broadcasts: List<BroadcastRow>? = none,
   match_result: MatchResult,
   bonus: Amount,
   adjustment: Brl,
@@ -84,6 +90,7 @@ pub fn bill(
   contract: Contract,
   broadcasts: [Broadcast],
   match_result: MatchResult,
+  by_broadcast: Bool,
 ) -> Invoice fails Problem {
   spec is_lone = contract.season is none
   claim (fails :needs_season) == not is_lone
@@ -134,7 +141,10 @@ pub fn bill(
   if contract.season is not none { fail Problem.needs_season }
   if find_problem(card, broadcasts) is some(problem) { fail problem }
   proof an_ordinary_match_fits(card, broadcasts, contract.bonus(match_result))
-  invoice_for(card, contract, meter_all(card, broadcasts), match_result) else fail Problem.too_large
+  usages = meter_all(card, broadcasts)
+  invoice = invoice_for(card, contract, usages, match_result) else fail Problem.too_large
+  if not by_broadcast { return invoice }
+  with_rows(invoice, card, broadcasts.map(broadcast => broadcast.name), usages)
 }
 
 // Says that no broadcast is given twice, and that each appearance has a rate and an audience.

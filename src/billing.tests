@@ -7,13 +7,15 @@ fn broadcast(name: Str, viewers: Int, take appearances: List<Appearance>) -> Bro
   Broadcast { name, audience: [viewers], appearances }
 }
 
-fn fee_for(broadcasts: [Broadcast]) -> Amount { bill(card(), no_limits(), broadcasts, :draw).fee }
+fn fee_for(broadcasts: [Broadcast]) -> Amount {
+  bill(card(), no_limits(), broadcasts, :draw, by_broadcast: false).fee
+}
 
 test "an invoice has a line for each placement, over all the broadcasts" {
   contract = Contract { sponsor: "Aurora", bonuses: Bonuses { win: 500 } }
   tv = broadcast("TV", 2_000_000, [shirt(0, 10), board(5, 20), board(40, 41)])
   stream = broadcast("Stream", 500_000, [shirt(0, 10, large)])
-  expect bill(card(), contract, [tv, stream], :win) == Invoice {
+  expect bill(card(), contract, [tv, stream], :win, by_broadcast: false) == Invoice {
     sponsor: "Aurora",
     lines: [
       Line {
@@ -49,12 +51,19 @@ test "the floor and the cap apply after the bonus" {
 
   (match_result, adjustment, fee) =
     each((MatchResult.loss, 200, 1200), (MatchResult.draw, 0, 1300), (MatchResult.win, -100, 1400))
-  invoice = bill(card(), contract, [broadcast("TV", 1_000_000, [shirt(0, 10)])], match_result)
+  invoice = bill(
+    card(),
+    contract,
+    [broadcast("TV", 1_000_000, [shirt(0, 10)])],
+    match_result,
+    by_broadcast: false,
+  )
   expect invoice.adjustment == Brl(adjustment) and invoice.fee == Brl(fee)
 }
 
 test "a sponsor who was never seen pays the floor" {
-  expect bill(card(), Contract { sponsor: "Aurora", floor: 50 }, [], :loss).fee == 50
+  expect bill(card(), Contract { sponsor: "Aurora", floor: 50 }, [], :loss, by_broadcast: false).fee
+    == 50
 }
 
 test "a line is rounded once, with a tie going to the even centavo" {
@@ -88,10 +97,10 @@ test "an amount that's too large is refused" {
   var dear = card()
   dear.placements = [Placement { name: "shirt", rate: Brl.units(Int.max_value()) }]
   tv = broadcast("TV", 1_000_000, [shirt(0, 3)])
-  expect bill(dear, no_limits(), [tv], :win) fails :too_large
+  expect bill(dear, no_limits(), [tv], :win, by_broadcast: false) fails :too_large
 
   generous = Contract { sponsor: "Aurora", bonuses: Bonuses { win: Brl.units(Int.max_value()) } }
-  expect bill(card(), generous, [tv], :win) fails :too_large
+  expect bill(card(), generous, [tv], :win, by_broadcast: false) fails :too_large
 }
 
 // Each placement gets one second before a million viewers, and so earns its rate.
@@ -105,7 +114,13 @@ fn fee_near_the_limit(shirt_rate: Int, board_rate: Int, contract: Contract) -> A
     ],
   }
 
-  bill(rates, contract, [broadcast("TV", 1_000_000, [shirt(0, 1), board(1, 2)])], :win).fee
+  bill(
+    rates,
+    contract,
+    [broadcast("TV", 1_000_000, [shirt(0, 1), board(1, 2)])],
+    :win,
+    by_broadcast: false,
+  ).fee
 }
 
 test "the largest amount is billed, and a centavo more is refused even under a cap" {

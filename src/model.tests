@@ -1,7 +1,7 @@
 // Compares whole invoices with a slow model, which is written from SPEC.md and NOTES.md. It joins
 // records and not seconds, and calls none of the library.
-import ./billing { Invoice, Line, bill }
-import ./matches { Shot, Terms, place_names, sponsor }
+import ./billing { BroadcastRow, Invoice, Line, bill }
+import ./matches { Shot, Terms, feed_names, place_names, sponsor }
 import ./money { Brl }
 
 // In trillionths of a centavo, for a million viewers.
@@ -33,8 +33,39 @@ fn joined_length(shot: Shot, shots: [Shot], max_gap: Int) -> Int {
   }
 }
 
-fn model_line(place: Int, shots: [Shot], terms: Terms) -> Line {
-  var on_screen_seconds = 0, glimpse_seconds = 0, billed_seconds = 0, exact: i128 = 0
+const centavo: i128 = 1_000_000_000_000_000_000
+
+// A placement's billed seconds in one broadcast, and their exact price.
+data Earned { feed: Int, seconds: Int = 0, exact: i128 = 0 }
+
+// Hands out the line's centavos one at a time, each to the first of those that are owed the most.
+fn model_rows(by_feed: [Earned], centavos: i128) -> List<BroadcastRow> {
+  billed = by_feed.filter(earned => earned.seconds > 0)
+  var paid = billed.map(earned => earned.exact / centavo)
+  while paid.sum() < centavos {
+    owed = List.filled_by(billed.size, at => billed[at].exact - paid[at] * centavo)
+    paid[owed.find(owed.max() else never) else never] += 1
+  }
+
+  List.filled_by(billed.size, at => BroadcastRow {
+    broadcast: feed_names[billed[at].feed],
+    billed_seconds: billed[at].seconds,
+    amount: Brl.units(Int(paid[at])),
+  })
+}
+
+fn model_total(name: Str, lines: [Line]) -> BroadcastRow {
+  above = lines.flat_map(line => line.broadcasts else never).filter(row => row.broadcast == name)
+  BroadcastRow {
+    broadcast: name,
+    billed_seconds: above.sum(row => row.billed_seconds),
+    amount: Brl.units(above.sum(row => row.amount.units)),
+  }
+}
+
+fn model_line(place: Int, shots: [Shot], terms: Terms, by_broadcast: Bool) -> Line {
+  var on_screen_seconds = 0, glimpse_seconds = 0
+  var by_feed = List.filled_by(terms.audiences.size, feed => Earned { feed })
   for feed, audience in terms.audiences {
     in_feed = shots.filter(shot => shot.feed == feed)
     for second in 0..audience.size * 60 {
@@ -46,24 +77,25 @@ fn model_line(place: Int, shots: [Shot], terms: Terms) -> Line {
       if not lasting.any(shot => shot.place == place) { glimpse_seconds += 1 }
       best = lasting.min_by(shot => (-worth(shot, terms), shot.place)) else continue
       if best.place != place { continue }
-      billed_seconds += 1
-      exact += worth(best, terms) * audience[second / 60]
+      by_feed[feed].seconds += 1
+      by_feed[feed].exact += worth(best, terms) * audience[second / 60]
     }
   }
 
-  centavos = exact.div_round(1_000_000_000_000_000_000, :half_even) else never
+  centavos = by_feed.sum(earned => earned.exact).div_round(centavo, :half_even) else never
   Line {
     placement: place_names[place],
     on_screen_seconds,
     glimpse_seconds,
-    billed_seconds,
+    billed_seconds: by_feed.sum(earned => earned.seconds),
     amount: Brl.units(Int(centavos)),
+    broadcasts: if by_broadcast { model_rows(by_feed, centavos) } else { none },
   }
 }
 
 // Takes shots that have been fitted.
-pub fn model(shots: [Shot], terms: Terms) -> Invoice {
-  lines = List.filled_by(terms.rates.size, place => model_line(place, shots, terms))
+pub fn model(shots: [Shot], terms: Terms, by_broadcast: Bool = false) -> Invoice {
+  lines = List.filled_by(terms.rates.size, place => model_line(place, shots, terms, by_broadcast))
   exposure = lines.sum(line => line.amount.units)
   bonus = match terms.match_result {
     :win => terms.bonuses[0]
@@ -77,6 +109,11 @@ pub fn model(shots: [Shot], terms: Terms) -> Invoice {
     sponsor,
     lines,
     exposure: Brl.units(exposure),
+    broadcasts: if by_broadcast {
+      feed_names[..terms.audiences.size].map(name => model_total(name, lines))
+    } else {
+      none
+    },
     match_result: terms.match_result,
     bonus: Brl.units(bonus),
     adjustment: Brl.units(fee - exposure - bonus),
@@ -84,13 +121,18 @@ pub fn model(shots: [Shot], terms: Terms) -> Invoice {
   }
 }
 
-fn billed(shots: [Shot], terms: Terms) -> Invoice {
+fn billed(shots: [Shot], terms: Terms, by_broadcast: Bool = false) -> Invoice {
   broadcasts = terms.broadcasts(shots.map(shot => shot.fitted(terms)))
-  bill(terms.card(), terms.contract(), broadcasts, terms.match_result)
+  bill(terms.card(), terms.contract(), broadcasts, terms.match_result, by_broadcast)
 }
 
 test "an invoice matches the model's" (shots: List<Shot>, terms: Terms) {
   expect billed(shots, terms) == model(shots.map(shot => shot.fitted(terms)), terms)
+}
+
+test "each broadcast's rows match the model's" (shots: List<Shot>, terms: Terms) {
+  expect billed(shots, terms, by_broadcast: true)
+    == model(shots.map(shot => shot.fitted(terms)), terms, by_broadcast: true)
 }
 
 test "cutting every record into single seconds changes nothing" (shots: List<Shot>, terms: Terms) {

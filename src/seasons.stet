@@ -92,14 +92,16 @@ pub fn Season.add_match(edit self, name: Name, broadcasts: [Broadcast], match_re
   claim if fails { identical(self, old self) }
 
   claim if succeeds { is_new and has_room }
-  claim if is_new and has_room and bill(@card, lone_terms, broadcasts, match_result) returns alone {
+  claim if is_new
+      and has_room
+      and bill(@card, lone_terms, broadcasts, match_result, by_broadcast: false) returns alone {
     succeeds == ((old @fees).units + fee_after(earlier, alone.fee, @contract) <= Int.max_value())
   }
 
   // The invoice is the lone match's, but for its name and the cut.
   claim if succeeds {
     added = @invoices[earlier.size]
-    bill(@card, lone_terms, broadcasts, match_result) returns alone
+    bill(@card, lone_terms, broadcasts, match_result, by_broadcast: false) returns alone
       and added
         == Invoice { ..alone, match_name: name, season_cut: added.season_cut, fee: added.fee }
       and added.fee.units == fee_after(earlier, alone.fee, @contract)
@@ -116,6 +118,7 @@ pub fn Season.add_match(edit self, name: Name, broadcasts: [Broadcast], match_re
     Contract { ..@contract, season: none },
     broadcasts,
     match_result,
+    by_broadcast: false,
   ) catch problem {
     fail SeasonProblem.in_match(name, problem)
   }

@@ -42,7 +42,7 @@ fn outcome(
   broadcasts: [Broadcast],
   match_result: MatchResult,
 ) -> Outcome {
-  invoice = bill(card, contract, broadcasts, match_result) catch problem {
+  invoice = bill(card, contract, broadcasts, match_result, by_broadcast: false) catch problem {
     return if problem is :too_large { :too_large } else { :bad_data }
   }
 
