@@ -2,7 +2,7 @@
 import json
 import printf
 import unicode
-import ./billing { Invoice, Line }
+import ./billing { BroadcastRow, Invoice, Line }
 import ./money { Brl, reais }
 import ./statements { BilledMatch, Statement }
 
@@ -12,10 +12,14 @@ pub fn as_text(invoice: Invoice) -> Text {
   var rows: List<List<Text>> = [
     ["Placement", "On screen", "Glimpses", "Outranked", "Billed", "Amount"],
   ]
-  for line in invoice.lines { rows.push(line_row(line)) }
+  for line in invoice.lines {
+    rows.push(line_row(line))
+    rows.append(broadcast_rows(line.broadcasts))
+  }
 
   rows.push([])
   rows.push(total_row("Exposure", invoice.exposure))
+  rows.append(broadcast_rows(invoice.broadcasts))
   rows.push(total_row("Bonus for a {invoice.match_result}", invoice.bonus))
   if invoice.adjustment > 0 {
     rows.push(total_row("Raised to the floor", invoice.adjustment))
@@ -46,6 +50,11 @@ fn line_row(line: Line) -> List<Text> {
     "{line.billed_seconds} s",
     reais(line.amount),
   ]
+}
+
+fn broadcast_rows(broadcasts: List<BroadcastRow>?) -> List<List<Text>> {
+  listed = broadcasts else return []
+  listed.map(row => ["  {row.broadcast}", "", "", "", "{row.billed_seconds} s", reais(row.amount)])
 }
 
 fn total_row(label: Str, amount: Brl) -> List<Text> { [label, "", "", "", "", reais(amount)] }

@@ -121,6 +121,45 @@ test "an invoice that was written before there were seasons still reads" {
   expect json.decode_strict<Invoice>(written) == invoice(0)
 }
 
+fn with_rows(name: Str) -> Invoice {
+  tv = BroadcastRow { broadcast: name, billed_seconds: 90, amount: 1200.50 }
+  radio = BroadcastRow { broadcast: "Rádio", billed_seconds: 0, amount: 0 }
+  var divided = invoice(0)
+  divided.lines[0].broadcasts = [tv]
+  divided.broadcasts = [tv, radio]
+  divided
+}
+
+test "the broadcasts' rows are indented under their placement, and under the exposure" {
+  expect as_text(with_rows("TV")) == """
+    Exposure invoice for Aurora
+
+    Placement         On screen  Glimpses  Outranked  Billed       Amount
+    calção                100 s       2 s        8 s    90 s  R$ 1.200,50
+      TV                                                90 s  R$ 1.200,50
+
+    Exposure                                                  R$ 1.200,50
+      TV                                                90 s  R$ 1.200,50
+      Rádio                                              0 s      R$ 0,00
+    Bonus for a draw                                            R$ 300,00
+    Fee                                                       R$ 1.500,50
+
+    """
+}
+
+test "a broadcast's name can't add a line to an invoice" {
+  expect as_text(with_rows("TV\nFee R$ 0,00")).lines().size == as_text(with_rows("TV")).lines().size
+}
+
+test "the broadcasts' rows read back from JSON, unless one is negative" {
+  written = as_json(with_rows("TV"))
+  expect json.decode_strict<Invoice>(written) == with_rows("TV")
+
+  negative = each(`"billed_seconds":-1,"amount":0.00`, `"billed_seconds":0,"amount":-0.01`)
+  damaged = written.replace(`"billed_seconds":0,"amount":0.00`, negative)
+  expect json.decode_strict<Invoice>(damaged) fails json.Error { .. }
+}
+
 fn statement_for(terms: SeasonTerms?, earnings: [Int]) -> Statement {
   statements.statement(season_of(terms, earnings))
 }
