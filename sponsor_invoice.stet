@@ -55,7 +55,8 @@ pub type BroadcastRow = billing.BroadcastRow
 pub type Problem = billing.Problem
 
 // To bill a season, make one with `Season.new(card, contract)`, and call its
-// `add_match(name, broadcasts, match_result)` for each match, in the order played.
+// `add_match(name, broadcasts, match_result)` for each match, in the order played. That takes
+// `by_broadcast` too, as `bill` does.
 pub type Season = seasons.Season
 pub type SeasonProblem = seasons.SeasonProblem
 

@@ -13,7 +13,7 @@ type ToCome = Int where 0 <= it <= 2
 type Eighths = Int where 0 <= it <= 10
 type Slip = Int where -1 <= it <= 1
 
-data Played { shots: Shots, match_result: MatchResult }
+data Played { shots: Shots, match_result: MatchResult, by_broadcast: Bool }
 
 type Fixtures = List<Played> where it.size <= 5
 
@@ -26,7 +26,7 @@ fn Limit.of(self, centavos: Int) -> Int { max(centavos * @eighths / 8 + @centavo
 fn Played.fitted(self, terms: Terms) -> List<Shot> { @shots.map(shot => shot.fitted(terms)) }
 
 fn Played.alone(self, terms: Terms) -> Invoice {
-  model(@fitted(terms), Terms { ..terms, match_result: @match_result })
+  model(@fitted(terms), Terms { ..terms, match_result: @match_result }, @by_broadcast)
 }
 
 fn Limits.agreed(self, fixtures: [Played], terms: Terms) -> SeasonTerms {
@@ -87,7 +87,8 @@ fn model_statement(fixtures: [Played], terms: Terms, agreed: SeasonTerms?) -> St
 fn billed(fixtures: [Played], terms: Terms, agreed: SeasonTerms?) -> Statement {
   var season = Season.new(terms.card(), Contract { ..terms.contract(), season: agreed })
   for at, played in fixtures {
-    season.add_match("Round {at + 1}", terms.broadcasts(played.fitted(terms)), played.match_result)
+    broadcasts = terms.broadcasts(played.fitted(terms))
+    season.add_match("Round {at + 1}", broadcasts, played.match_result, played.by_broadcast)
   }
 
   sponsor_invoice.statement(season)

@@ -75,9 +75,15 @@ pub fn Season.new(take card: RateCard, take contract: Contract) -> Season {
   Season { card, contract, invoices: [], fees: 0, name_keys: Set() }
 }
 
-// Bills the match that was played next. One that's refused leaves the season as it was.
-pub fn Season.add_match(edit self, name: Name, broadcasts: [Broadcast], match_result: MatchResult)
-    fails SeasonProblem {
+// Bills the match that was played next. One that's refused leaves the season as it was. With
+// `by_broadcast`, its invoice has rows for what each broadcast earned, as in `bill`.
+pub fn Season.add_match(
+  edit self,
+  name: Name,
+  broadcasts: [Broadcast],
+  match_result: MatchResult,
+  by_broadcast: Bool = false,
+) fails SeasonProblem {
   spec earlier = old @invoices
   spec lone_terms = Contract { ..old @contract, season: none }
   spec is_new = not (old self).has_match(name)
@@ -94,14 +100,14 @@ pub fn Season.add_match(edit self, name: Name, broadcasts: [Broadcast], match_re
   claim if succeeds { is_new and has_room }
   claim if is_new
       and has_room
-      and bill(@card, lone_terms, broadcasts, match_result, by_broadcast: false) returns alone {
+      and bill(@card, lone_terms, broadcasts, match_result, by_broadcast) returns alone {
     succeeds == ((old @fees).units + fee_after(earlier, alone.fee, @contract) <= Int.max_value())
   }
 
   // The invoice is the lone match's, but for its name and the cut.
   claim if succeeds {
     added = @invoices[earlier.size]
-    bill(@card, lone_terms, broadcasts, match_result, by_broadcast: false) returns alone
+    bill(@card, lone_terms, broadcasts, match_result, by_broadcast) returns alone
       and added
         == Invoice { ..alone, match_name: name, season_cut: added.season_cut, fee: added.fee }
       and added.fee.units == fee_after(earlier, alone.fee, @contract)
@@ -118,7 +124,7 @@ pub fn Season.add_match(edit self, name: Name, broadcasts: [Broadcast], match_re
     Contract { ..@contract, season: none },
     broadcasts,
     match_result,
-    by_broadcast: false,
+    by_broadcast,
   ) catch problem {
     fail SeasonProblem.in_match(name, problem)
   }

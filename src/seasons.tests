@@ -1,3 +1,4 @@
+import ./billing { BroadcastRow }
 import ./contracts { SeasonTerms }
 import ./samples { card, earning, season_of, shirt }
 import ./tracks { Appearance }
@@ -21,6 +22,15 @@ test "the season cap keeps back a floor for each match to come" {
 test "a fee that just fits isn't cut, and one that's a centavo over is" {
   expect fees_of(season_of(SeasonTerms { matches: 2, cap: 150 }, [100])) == [100]
   expect fees_of(season_of(SeasonTerms { matches: 2, cap: 149.99 }, [100])) == [99.99]
+}
+
+test "a match has its broadcasts' rows if they're asked for, and the season's cut isn't in them" {
+  var season = season_of(SeasonTerms { matches: 2, cap: 170 }, [100])
+  season.add_match("Round 2", earning(110), :draw, by_broadcast: true)
+  expect fees_of(season) == [100, 70]
+  expect season.invoices[0].broadcasts is none
+  expect season.invoices[1].broadcasts
+    == [BroadcastRow { broadcast: "TV", billed_seconds: 10, amount: 110 }]
 }
 
 test "a match that's refused is named, and leaves the season as it was" {
