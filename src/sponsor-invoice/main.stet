@@ -15,11 +15,14 @@ data Options {
   match_result: MatchResult?,  // how the match ended for the club
   season: cli.File?,           // the matches so far, in CSV, in place of the three options above
   match_name: Text?,           // with --season, print just this match's invoice
+  by_broadcast: Bool,          // show what each broadcast earned on an invoice
   as_json: Bool,               // print JSON in place of a table
 }
   where season is none or (audience is none and appearances is none and match_result is none),
     "--season can't be given with --audience, --appearances or --result",
-    match_name is none or season is not none, "--match needs --season"
+    match_name is none or season is not none, "--match needs --season",
+    not by_broadcast or season is none or match_name is not none,
+    "with --season, --by-broadcast needs --match"
 
 Options is cli.Cli {
   match_result as "--result", match_name as "--match NAME", as_json as "--json"
@@ -77,7 +80,9 @@ fn lone_match_output(options: Options) -> Text {
   card = load(given(options.rates), text => sponsor_invoice.read_rate_card(text))
   contract = load(given(options.contract), text => sponsor_invoice.read_contract(text))
   log = load_log(MatchFiles { audience, appearances }, contract.sponsor)
-  invoice = sponsor_invoice.bill(card, contract, log.broadcasts, match_result) catch problem {
+  invoice = sponsor_invoice.bill(
+    card, contract, log.broadcasts, match_result, options.by_broadcast,
+  ) catch problem {
     fail Failure.bad_input("{problem}")
   }
 
@@ -140,7 +145,9 @@ fn season_output(options: Options) -> Text {
       fail failure.in_match(played.name)
     }
 
-    season.add_match(played.name, log.broadcasts, played.match_result) catch problem {
+    season.add_match(
+      played.name, log.broadcasts, played.match_result, options.by_broadcast,
+    ) catch problem {
       fail Failure.bad_input("{problem}")
     }
 

@@ -136,6 +136,12 @@ test "a shortfall is due once all the matches are listed" with scenarios {
   })
 }
 
+test "a season floor that the matches can never reach is accepted" with scenarios {
+  with_season(`{"matches": 3, "floor": 40000}`, () => {
+    expect statement().shortfall == 7180 and statement().total == 40_000
+  })
+}
+
 test "each left-out sponsor is named once, with the first match that has it" with scenarios {
   with_season(none, () => {
     replace_in("club/2.csv", "Banco Ipê", "Rádio Sul")

@@ -1,0 +1,185 @@
+// These tests run the real main with --by-broadcast, on the files in example/.
+import sponsor_invoice
+import server/scenarios { CommandResult, run_command, write_file }
+import ./main
+
+const rates: Str = embed "../../example/rates.json"
+const contract: Str = embed "../../example/contract.json"
+const audience: Str = embed "../../example/audience.csv"
+const appearances: Str = embed "../../example/appearances.csv"
+const season_contract: Str = embed "../../example/season-contract.json"
+const season_sheet: Str = embed "../../example/season.csv"
+const second_appearances: Str = embed "../../example/appearances-2.csv"
+
+const lone =
+  "--rates rates --contract contract --audience audience.csv --appearances appearances.csv"
+
+const season = "--rates rates --contract season-contract --season season.csv"
+const left_out = "sponsor-invoice: left out the rows for \"Banco Ipê\"\n"
+
+fn with_example(scene: fn()) {
+  files = [
+    ("rates", rates),
+    ("contract", contract),
+    ("audience.csv", audience),
+    ("appearances.csv", appearances),
+    ("season-contract", season_contract),
+    ("season.csv", season_sheet),
+    ("appearances-2.csv", second_appearances),
+  ]
+  scenarios.run(main.main, autostart: false, files: files.map(x => (x.0, x.1.bytes)), scene)
+}
+
+// Returns the invoice's rows below its column headings, with single spaces between their words and
+// a dash for an indent.
+fn printed(options: Str) -> List<Text> {
+  outcome = run_command("{options} --by-broadcast")
+  expect outcome.exit_code == 0
+  outcome.stdout.lines()[3..].filter(line => not line.is_empty()).map(line => {
+    "{if line.starts_with("  ") { "- " } else { "" }}{line.words().list().join(" ")}"
+  })
+}
+
+const win_as_text = """
+  Exposure invoice for Café Aurora
+
+  Placement        On screen  Glimpses  Outranked  Billed        Amount
+  shirt front           30 s       0 s        0 s    30 s   R$ 5.950,00
+    TV                                               20 s   R$ 5.200,00
+    Stream                                           10 s     R$ 750,00
+  sleeve                 2 s       2 s        0 s     0 s       R$ 0,00
+  LED board             33 s       0 s        5 s    28 s   R$ 3.960,00
+    TV                                               28 s   R$ 3.960,00
+
+  Exposure                                                  R$ 9.910,00
+    TV                                               48 s   R$ 9.160,00
+    Stream                                           10 s     R$ 750,00
+  Bonus for a win                                           R$ 3.000,00
+  Cut to the cap                                             -R$ 910,00
+  Fee                                                      R$ 12.000,00
+
+  """
+
+const win_as_json = [
+  `{"sponsor":"Café Aurora","lines":[`,
+  `{"placement":"shirt front","on_screen_seconds":30,"glimpse_seconds":0,"billed_seconds":30,`,
+  `"amount":5950.00,"broadcasts":[{"broadcast":"TV","billed_seconds":20,"amount":5200.00},`,
+  `{"broadcast":"Stream","billed_seconds":10,"amount":750.00}]},`,
+  `{"placement":"sleeve","on_screen_seconds":2,"glimpse_seconds":2,"billed_seconds":0,`,
+  `"amount":0.00,"broadcasts":[]},`,
+  `{"placement":"LED board","on_screen_seconds":33,"glimpse_seconds":0,"billed_seconds":28,`,
+  `"amount":3960.00,"broadcasts":[{"broadcast":"TV","billed_seconds":28,"amount":3960.00}]}],`,
+  `"exposure":9910.00,"broadcasts":[{"broadcast":"TV","billed_seconds":48,"amount":9160.00},`,
+  `{"broadcast":"Stream","billed_seconds":10,"amount":750.00}],`,
+  `"match_result":"win","bonus":3000.00,"adjustment":-910.00,"fee":12000.00}`,
+  "\n",
+].join("")
+
+test "the example's invoice by broadcast, as text and as JSON" with scenarios {
+  with_example(() => {
+    expect run_command("{lone} --result win --by-broadcast")
+      == CommandResult { stdout: win_as_text, stderr: left_out }
+    expect run_command("{lone} --result win --by-broadcast --json")
+      == CommandResult { stdout: win_as_json, stderr: left_out }
+  })
+}
+
+test "a caller of the library gets the same rows, but only by asking" {
+  card = sponsor_invoice.read_rate_card(rates)
+  signed = sponsor_invoice.read_contract(contract)
+  audiences = sponsor_invoice.read_audience(audience)
+  log = sponsor_invoice.read_appearances(appearances, signed.sponsor, audiences)
+  invoice = sponsor_invoice.bill(card, signed, log.broadcasts, :win, by_broadcast: true)
+  expect sponsor_invoice.as_text(invoice) == win_as_text
+  expect sponsor_invoice.as_json(invoice) == win_as_json
+  expect invoice.lines[2].broadcasts
+    == [sponsor_invoice.BroadcastRow { broadcast: "TV", billed_seconds: 28, amount: 3960 }]
+
+  plain = sponsor_invoice.bill(card, signed, log.broadcasts, :win)
+  expect not sponsor_invoice.as_json(plain).contains("broadcasts")
+}
+
+test "the rows follow the audience sheet's order and first spelling" with scenarios {
+  tv = each(
+    "TV,0,2000000\nTV,1,2400000\nTV,2,3000000\n",
+    "TV,2,3000000\nstream,1,1\ntv,0,2000000\nTv,1,2400000\n",
+  )
+  with_example(() => {
+    write_file("audience.csv", "broadcast,minute,viewers\nSTREAM,0,500000\nPay TV,0,900000\n{tv}")
+    expect printed("{lone} --result win") == [
+      "shirt front 30 s 0 s 0 s 30 s R$ 5.950,00",
+      "- STREAM 10 s R$ 750,00",
+      "- TV 20 s R$ 5.200,00",
+      "sleeve 2 s 2 s 0 s 0 s R$ 0,00",
+      "LED board 33 s 0 s 5 s 28 s R$ 3.960,00",
+      "- TV 28 s R$ 3.960,00",
+      "Exposure R$ 9.910,00",
+      "- STREAM 10 s R$ 750,00",
+      "- Pay TV 0 s R$ 0,00",
+      "- TV 48 s R$ 9.160,00",
+      "Bonus for a win R$ 3.000,00",
+      "Cut to the cap -R$ 910,00",
+      "Fee R$ 12.000,00",
+    ]
+  })
+}
+
+test "a row leaves out the seconds that were outranked" with scenarios {
+  with_example(() => {
+    write_file("appearances.csv", appearances + "Stream,Café Aurora,LED board,0:15,0:30,2.5,edge,1")
+    expect printed("{lone} --result loss")[4..] == [
+      "LED board 48 s 0 s 10 s 38 s R$ 4.140,00",
+      "- TV 28 s R$ 3.960,00",
+      "- Stream 10 s R$ 180,00",
+      "Exposure R$ 10.090,00",
+      "- TV 48 s R$ 9.160,00",
+      "- Stream 20 s R$ 930,00",
+      "Bonus for a loss R$ 0,00",
+      "Fee R$ 10.090,00",
+    ]
+  })
+}
+
+test "a broadcast with no viewers still has a row for its billed seconds" with scenarios {
+  with_example(() => {
+    write_file("audience.csv", audience.replace("Stream,0,500000", "Stream,0,0"))
+    rows = printed("{lone} --result loss")
+    expect rows[..3] == [
+      "shirt front 30 s 0 s 0 s 30 s R$ 5.200,00",
+      "- TV 20 s R$ 5.200,00",
+      "- Stream 10 s R$ 0,00",
+    ]
+    expect rows.last() == "Fee R$ 9.160,00"
+  })
+}
+
+test "a season's match has its rows, and the season's cut isn't divided" with scenarios {
+  with_example(() => {
+    expect printed("{season} --match 'Round 2'") == [
+      "shirt front 25 s 0 s 0 s 25 s R$ 7.500,00",
+      "- TV 25 s R$ 7.500,00",
+      "sleeve 10 s 0 s 0 s 10 s R$ 960,00",
+      "- TV 10 s R$ 960,00",
+      "LED board 0 s 0 s 0 s 0 s R$ 0,00",
+      "Exposure R$ 8.460,00",
+      "- TV 35 s R$ 8.460,00",
+      "- Stream 0 s R$ 0,00",
+      "Bonus for a draw R$ 1.000,00",
+      "Cut to the season cap -R$ 1.460,00",
+      "Fee R$ 8.000,00",
+    ]
+
+    expect run_command("{season} --match 'Round 2' --by-broadcast --json").stdout
+      .contains(`"exposure":8460.00,"broadcasts":[{"broadcast":"TV","billed_seconds":35,`)
+    expect not run_command("{season} --match 'Round 2' --json").stdout.contains("broadcasts")
+  })
+}
+
+test "--by-broadcast is wrong for a whole season" with scenarios {
+  with_example(() => {
+    expect run_command("{season} --by-broadcast {each("", "--json")}") == CommandResult {
+      exit_code: 2,
+      stderr: "sponsor-invoice: with --season, --by-broadcast needs --match (see --help)\n",
+    }
+  })
+}
