@@ -38,6 +38,12 @@ cat invoice
 grep -q '^place19  *72000 s  *0 s  *72000 s  *0 s  *R\$ 0,00$' invoice
 grep -q '^Fee  *R\$ 72\.000\.000,00$' invoice
 
+# Each broadcast earned a tenth of that, and the rows are all that --by-broadcast adds.
+./sponsor-invoice --rates rates.json --contract contract.json --audience audience.csv \
+  --appearances appearances.csv --result draw --by-broadcast > divided
+test "$(grep -c '^  feed[0-9]  *7200 s  *R\$ 7\.200\.000,00$' divided)" = 20
+grep -v '^  feed' divided | diff invoice -
+
 # The season's files aren't arguments, so this also tries the limits in package.stet.
 mkdir season logs
 head -n 144001 appearances.csv > logs/feed0.csv
@@ -55,3 +61,9 @@ cat statement
 grep -q '^Round 14 .* R\$ 6\.376\.000,00  *R\$ 99\.976\.000,00$' statement
 grep -q '^place20  *273600 s  *R\$ 273\.600\.000,00$' statement
 grep -q '^Total  *R\$ 100\.000\.000,00$' statement
+
+./sponsor-invoice --rates rates.json --contract contract.json --season season/matches.csv \
+  --match 'Round 14' --by-broadcast > divided
+test "$(grep -c '^  feed0  *7200 s  *R\$ 7\.200\.000,00$' divided)" = 2
+test "$(grep -c '^  feed[1-9]  *0 s  *R\$ 0,00$' divided)" = 9
+grep -q '^Fee  *R\$ 6\.376\.000,00$' divided
