@@ -136,6 +136,11 @@ pub fn bill(
   claim if succeeds { result.bonus == contract.bonus(match_result) }
   claim if succeeds and result.adjustment > 0 { result.fee == contract.floor }
   claim if succeeds and result.adjustment < 0 { result.fee == contract.cap }
+  claim if succeeds and not by_broadcast { has_no_rows(result) }
+  claim if succeeds and by_broadcast {
+    is_divided(result, card, names_of(broadcasts), meter_all(card, broadcasts))
+  }
+
   claim terminates
 
   if contract.season is not none { fail Problem.needs_season }
@@ -144,7 +149,14 @@ pub fn bill(
   usages = meter_all(card, broadcasts)
   invoice = invoice_for(card, contract, usages, match_result) else fail Problem.too_large
   if not by_broadcast { return invoice }
-  with_rows(invoice, card, broadcasts.map(broadcast => broadcast.name), usages)
+  with_rows(invoice, card, names_of(broadcasts), usages)
+}
+
+fn names_of(broadcasts: [Broadcast]) -> List<Text> {
+  claim result.size == broadcasts.size
+  claim every at, broadcast in broadcasts { result[at] == broadcast.name }
+
+  broadcasts.map(broadcast => broadcast.name)
 }
 
 // Says that no broadcast is given twice, and that each appearance has a rate and an audience.

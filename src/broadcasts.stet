@@ -49,6 +49,13 @@ pub spec fn Usage.is_within_screen_time(self) -> Bool {
     and @glimpse_seconds + @billed_seconds <= @on_screen_seconds
 }
 
+// Says that nothing is negative, and that there's no audience to pay for without a billed second.
+pub spec fn Usage.only_billed_seconds_earn(self) -> Bool {
+  @billed_seconds >= 0
+    and @weighted_audience.value() >= 0
+    and (@billed_seconds > 0 or @weighted_audience.value() == 0)
+}
+
 // Says that the logo is on screen, in an appearance that's still too short after joining.
 spec fn is_glimpse(card: RateCard, track: [CombinedWeight?], second: Int) -> Bool {
   track[second] is not none
@@ -161,6 +168,7 @@ pub fn meter(card: RateCard, broadcast: Broadcast) -> List<Usage> {
 
   claim every usage in result { usage.is_within_screen_time() }
   claim every usage in result { usage.weighted_audience.value() >= 0 }
+  claim every usage in result { usage.only_billed_seconds_earn() }
 
   // Overlapping placements never add up to more time than the sponsor was on screen.
   claim result.sum(usage => usage.billed_seconds) <= broadcast.seconds_on_screen()

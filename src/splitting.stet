@@ -41,8 +41,9 @@ fn outcome(
   contract: Contract,
   broadcasts: [Broadcast],
   match_result: MatchResult,
+  by_broadcast: Bool,
 ) -> Outcome {
-  invoice = bill(card, contract, broadcasts, match_result, by_broadcast: false) catch problem {
+  invoice = bill(card, contract, broadcasts, match_result, by_broadcast) catch problem {
     return if problem is :too_large { :too_large } else { :bad_data }
   }
 
@@ -55,17 +56,18 @@ pub proof fn splitting_keeps_the_invoice(
   whole: [Broadcast],
   split: [Broadcast],
   match_result: MatchResult,
+  by_broadcast: Bool,
   changed: Int,
   at: Int,
 ) {
   require is_split(whole, split, changed, at)
   claim is_billable(card, split) == is_billable(card, whole)
-  claim if outcome(card, contract, whole, match_result) returns before
-      and outcome(card, contract, split, match_result) returns after {
+  claim if outcome(card, contract, whole, match_result, by_broadcast) returns before
+      and outcome(card, contract, split, match_result, by_broadcast) returns after {
     after == before
   }
 
-  only_what_was_shown_matters(card, contract, whole, split, match_result)
+  only_what_was_shown_matters(card, contract, whole, split, match_result, by_broadcast)
 }
 
 // Says that whatever a record of `these` shows in a second, one of `those` shows too.
@@ -97,11 +99,12 @@ pub proof fn only_what_was_shown_matters(
   first: [Broadcast],
   second: [Broadcast],
   match_result: MatchResult,
+  by_broadcast: Bool,
 ) {
   require all_show_the_same(first, second)
   claim is_billable(card, second) == is_billable(card, first)
-  claim if outcome(card, contract, first, match_result) returns before
-      and outcome(card, contract, second, match_result) returns after {
+  claim if outcome(card, contract, first, match_result, by_broadcast) returns before
+      and outcome(card, contract, second, match_result, by_broadcast) returns after {
     after == before
   }
 
