@@ -27,7 +27,6 @@ pub fn round_parts(exact: [big.Integer], total: Int) -> List<Int> {
 
   var centavos = cuts.map(cut => cut.whole)
   for done, at in raised {
-    invariant centavos.size == cuts.size
     invariant centavos.sum() == total - spare + done
     invariant every part, cut in cuts {
       centavos[part] == cut.whole + if raised[..done].has(part) { 1 } else { 0 }
