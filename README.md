@@ -50,6 +50,34 @@ A row's sponsor matches the contract's whatever its case. One that doesn't match
 
 A quoted cell can have several lines. But if its opening and closing quotes would each stand alone in a cell, were they plain text, they're ditto marks (`"`), and the sheet is refused whatever those rows hold. Other stray quotes, as in `"replay` on one line and `55"` on a later one, are only caught if they join a valid row to another or to the header. So they can still hide a row if it, or the one that it's joined to, is also malformed.
 
+## What each broadcast earned
+Add `--by-broadcast` to the command above:
+
+```text
+Exposure invoice for Café Aurora
+
+Placement        On screen  Glimpses  Outranked  Billed        Amount
+shirt front           30 s       0 s        0 s    30 s   R$ 5.950,00
+  TV                                               20 s   R$ 5.200,00
+  Stream                                           10 s     R$ 750,00
+sleeve                 2 s       2 s        0 s     0 s       R$ 0,00
+LED board             33 s       0 s        5 s    28 s   R$ 3.960,00
+  TV                                               28 s   R$ 3.960,00
+
+Exposure                                                  R$ 9.910,00
+  TV                                               48 s   R$ 9.160,00
+  Stream                                           10 s     R$ 750,00
+Bonus for a win                                           R$ 3.000,00
+Cut to the cap                                             -R$ 910,00
+Fee                                                      R$ 12.000,00
+```
+
+A placement has a row for each broadcast in which it has a billed second. Exposure has one for every broadcast in the audience sheet, with the sums of that broadcast's rows above. They're in the order in which that sheet first names the broadcasts, with that spelling. The bonus, the adjustment and a season's cut aren't divided.
+
+A placement's rows are rounded so that they add up to it. So a row can be a centavo from what that broadcast would be billed alone.
+
+With `--json`, each line and the invoice itself gain a list named `broadcasts`, whose items have `broadcast`, `billed_seconds` and `amount`.
+
 ## A season
 `--season` takes the place of `--audience`, `--appearances` and `--result`, and prints a statement:
 
@@ -75,7 +103,7 @@ Still to earn        R$ 5.000,00
 Left under the cap  R$ 10.000,00
 ```
 
-Add `--match "Round 2"` to print that match's invoice instead. `--json` works for both, and the statement's JSON includes each match's invoice. A mistake in any match stops everything, even with `--match`, and the refusal names the match.
+Add `--match "Round 2"` to print that match's invoice instead. `--json` works for both, and the statement's JSON includes each match's invoice. `--by-broadcast` only works with `--match`. A mistake in any match stops everything, even with `--match`, and the refusal names the match.
 
 The season sheet has a row for each match so far, in the order played. Its columns are `match` (its name), `result`, `audience` and `appearances`. The last two are paths, relative to the sheet's folder, and the command reads whatever files they name. The sheet follows the other sheets' rules, and may have no rows. It's refused for a blank or repeated name, more rows than the season has matches, or an appearances path that's written twice. Matches may share an audience sheet. Take care over two things:
 - Copies of an appearances sheet under other names aren't caught, and each is billed.
@@ -123,6 +151,8 @@ fn season_so_far(rates: Str, terms: Str, matches: Str, sheet_at: fn(Str) -> Text
 }
 ```
 
+To get each broadcast's rows, pass `by_broadcast: true` to `bill` or `add_match`. The invoice and each of its lines then have `broadcasts`, a list of `BroadcastRow` in the order of the broadcasts that you gave, and `as_text` and `as_json` write them. Otherwise `broadcasts` is none.
+
 The readers, `bill`, `add_match` and `statement` fail on a mistake in the data, and `"{e}"` says what it is. A statement's `invoice_of(name)` finds one match's invoice. `as_json` and `statement_as_json` write JSON. You can also build the inputs as values, as [example/demo.stet](example/demo.stet) does. [sponsor_invoice.stet](sponsor_invoice.stet) has every type and function that a caller can import.
 
 ## What's proved
@@ -136,10 +166,16 @@ These hold for every invoice that `bill` returns:
 - The bonus is the contract's for the match's result.
 - The lines, the bonus and the adjustment add up to the fee. It's between the floor and the cap, and is only ever adjusted to one of them.
 
+These hold for the broadcasts' rows:
+- Asking for them changes nothing else on the invoice, and never turns an invoice into a refusal, or a refusal into an invoice. An invoice has none unless they're asked for.
+- A line has a row for each broadcast in which its placement has a billed second, in the order given, and no other. The row has exactly those seconds, and is less than a centavo from their exact price.
+- A line's rows add up to its billed seconds and its amount.
+- The invoice has a row for every broadcast, in the order given, with the sums of that broadcast's rows in the lines. Their amounts add up to the exposure.
+
 These say when there is an invoice:
 - `bill` refuses a contract with season terms, a repeated broadcast (even as `TV` and `tv`), an unknown placement, an appearance with no audience figure, and a match whose lines and bonus come to more than R$ 92,233,720,368,547,758.07. It bills every other match.
 - A realistic match is never too large by itself. That covers up to 20 broadcasts of six hours and 200 million viewers each, 100 placements at R$ 10,000, weights of 10 and a bonus of R$ 1 billion.
-- The invoice is the same however each broadcast's records are split into adjoining ones, ordered or repeated. None of that turns an invoice into a refusal, or a refusal into an invoice.
+- The invoice, with any rows, is the same however each broadcast's records are split into adjoining ones, ordered or repeated. None of that turns an invoice into a refusal, or a refusal into an invoice.
 - `bill` always ends. The library's own indexes and arithmetic never go out of range, apart from one sum that's checked at run time.
 
 These hold for every `Season`, and every statement that `statement` returns:
@@ -152,7 +188,7 @@ These hold for every `Season`, and every statement that `statement` returns:
 
 Once a row of the appearances sheet has been parsed, it's added unchanged to the broadcast that it names if it's the sponsor's, and changes no broadcast if it isn't. That step refuses it only if it doesn't end after its start, or is the sponsor's and names no known broadcast. The proof covers one row. The loop over the rows, the list of names that it looks in, and the check for a near miss that comes next are only tested.
 
-The proofs take Stet's own packages as correct, including its big integers and its comparison of names. They assume that memory doesn't run out, and say nothing about a call that panics.
+The proofs take Stet's own packages as correct, including its big integers, its sorting and its comparison of names. They assume that memory doesn't run out, and say nothing about a call that panics.
 
 ## What's checked at run time
 - That a line's total seconds fit in an Int. Passing that would take more audience figures than memory holds.
@@ -167,7 +203,8 @@ The proofs take Stet's own packages as correct, including its big integers and i
 - That an extra column never changes what's read, that two ditto marks never hide a row, and that other stray quotes can't join one valid row to another.
 - That an amount of money is read as it was written, or refused. Generated amounts are tried in every field, with and without separators.
 - Reading the season sheet, its refusals, and finding a match's invoice by its name. Generated seasons are also compared with a slow model.
+- Which of a placement's rows are rounded up, and that the rows have the audience sheet's order and spelling. Generated matches' rows are compared with the slow model.
 - Which mistake a refusal names, and its wording.
 - Printing an invoice or a statement, apart from the Outranked number, and all that the command does.
 - That a new project can add the library. A script follows the steps above.
-- Size: a script bills 1.44 million records, which takes about a second and 200 MB, and then a season of 38 matches with 144,000 records each. A season holds one match's records at a time.
+- Size: a script bills 1.44 million records, which takes about a second and 200 MB, and then a season of 38 matches with 144,000 records each. It runs both with `--by-broadcast` too. A season holds one match's records at a time.

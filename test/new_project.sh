@@ -14,7 +14,7 @@ stet add "$library" "$(sed -n 's/^    stet add DIR //p' "$library/README.md")"
 # Prints README.md's blocks in the given language.
 readme_block() { sed -n '/^```'"$1"'$/,/^```$/p' "$library/README.md" | sed '/^```/d'; }
 
-# Given the examples, README.md's code writes the invoice and the statement that README.md shows.
+# Given the examples, README.md's code writes the invoices and the statement that README.md shows.
 cp "$library"/example/*.json "$library"/example/*.csv src/
 readme_block stet > src/main.stet
 cat >> src/main.stet <<'END'
@@ -36,10 +36,19 @@ fn example_sheet(path: Str) -> Text {
   }
 }
 
+fn win_by_broadcast() -> Text {
+  card = sponsor_invoice.read_rate_card(example_rates)
+  contract = sponsor_invoice.read_contract(example_contract)
+  audiences = sponsor_invoice.read_audience(example_audience)
+  log = sponsor_invoice.read_appearances(example_appearances, contract.sponsor, audiences)
+  invoice = sponsor_invoice.bill(card, contract, log.broadcasts, :win, by_broadcast: true)
+  sponsor_invoice.as_text(invoice)
+}
+
 fn main() {
   text = invoice_for_a_win(example_rates, example_contract, example_audience, example_appearances)
   statement = season_so_far(example_rates, season_contract, season_sheet, example_sheet)
-  Console.print((text + statement).trim_suffix("\n"))
+  Console.print((text + win_by_broadcast() + statement).trim_suffix("\n"))
 }
 END
 stet run > invoice
