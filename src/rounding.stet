@@ -32,6 +32,8 @@ pub fn round_parts(exact: [big.Integer], total: Int) -> List<Int> {
       centavos[part] == cut.whole + if raised[..done].has(part) { 1 } else { 0 }
     }
 
+    // The compiler takes this sum for a counter, and wouldn't ask for a proof that it fits.
+    prove centavos[at] < total
     centavos[at] += 1
   }
 
