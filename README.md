@@ -156,12 +156,14 @@ To get each broadcast's rows, pass `by_broadcast: true` to `bill` or `add_match`
 The readers, `bill`, `add_match` and `statement` fail on a mistake in the data, and `"{e}"` says what it is. A statement's `invoice_of(name)` finds one match's invoice. `as_json` and `statement_as_json` write JSON. You can also build the inputs as values, as [example/demo.stet](example/demo.stet) does. [sponsor_invoice.stet](sponsor_invoice.stet) has every type and function that a caller can import.
 
 ## What's proved
+The proofs cover the billing, from the values that the library is given to those that it returns. Reading the files and printing are only tested, except where this says otherwise.
+
 These hold for every invoice that `bill` returns:
 - A record's weight is the exact product of the card's weights for its size band, its position and its number of competing logos.
+- A glimpse, which is an appearance that's under the minimum length after joining, earns nothing.
 - Each second of a broadcast is billed at most once, at the most valuable placement that's on screen and isn't a glimpse. If there is such a placement, the second is billed.
 - No second is billed at a placement unless a record shows it then, and a broadcast's billed seconds never add up to more than the sponsor's time on screen.
-- An appearance that's under the minimum length after joining earns nothing.
-- A line's seconds on screen are those in which a record shows its placement, and its glimpses are those of them whose appearance is too short. Its glimpses and billed seconds never exceed its seconds on screen, so the number printed for Outranked is never negative.
+- A line's seconds on screen are those in which a record shows its placement, and Glimpses counts exactly those in a glimpse. The number printed for Outranked is the seconds that are neither glimpses nor billed, and is never negative.
 - Each line is the exact price of its billed seconds, rounded once to the centavo.
 - The bonus is the contract's for the match's result.
 - The lines, the bonus and the adjustment add up to the fee. It's between the floor and the cap, and is only ever adjusted to one of them.
@@ -174,19 +176,23 @@ These hold for the broadcasts' rows:
 
 These say when there is an invoice:
 - `bill` refuses a contract with season terms, a repeated broadcast (even as `TV` and `tv`), an unknown placement, an appearance with no audience figure, and a match whose lines and bonus come to more than R$ 92,233,720,368,547,758.07. It bills every other match.
-- A realistic match is never too large by itself. That covers up to 20 broadcasts of six hours and 200 million viewers each, 100 placements at R$ 10,000, weights of 10 and a bonus of R$ 1 billion.
+- A realistic match never reaches that amount. That covers up to 20 broadcasts of six hours and 200 million viewers each, 100 placements at R$ 10,000, weights of 10 and a bonus of R$ 1 billion.
 - The invoice, with any rows, is the same however each broadcast's records are split into adjoining ones, ordered or repeated. None of that turns an invoice into a refusal, or a refusal into an invoice.
-- `bill` always ends. The library's own indexes and arithmetic never go out of range, apart from one sum that's checked at run time.
+- `bill` always ends. The library's own indexes and arithmetic never go out of range, apart from a line's total seconds, which are checked at run time.
 
 These hold for every `Season`, and every statement that `statement` returns:
-- Adding a match never changes an earlier match's invoice, and a match that's refused changes nothing.
+- Adding a match at the end never changes an earlier match's invoice, and a match that's refused changes nothing.
 - A match's invoice is the one that `bill` gives without the season terms, apart from its name, its season cut and its fee. The fee is cut just as far as the rule for the cap says, and not at all if there's no season cap.
 - Each invoice adds up with its season cut, and its fee is between the match floor and cap.
 - The total is the fees and the shortfall. It's never over the season cap, nor under the season floor once all the matches are in. The shortfall is exactly what the fees miss that floor by, and is zero until then.
 - The statement has each invoice unchanged, and the running totals are the sums of their fees. Each placement's seconds and amount are the sums of its invoice lines, and the placements' amounts add up to the matches' exposures. The matches played, what's still to earn and what's left under the cap are exact too.
-- A match is refused if its name is repeated, or the season already has all its matches. Otherwise one that `bill` would bill is added, unless the fees would pass the largest amount above. `statement` only fails if a placement's amount or seconds are too large to hold.
+- A match is refused if its name is repeated, or the season already has all its matches. Otherwise one that `bill` would bill is added, unless the season's fees would pass the limit of about R$ 92 quadrillion. `statement` only fails if a placement's amount or seconds are too large to hold.
 
-Once a row of the appearances sheet has been parsed, it's added unchanged to the broadcast that it names if it's the sponsor's, and changes no broadcast if it isn't. That step refuses it only if it doesn't end after its start, or is the sponsor's and names no known broadcast. The proof covers one row. The loop over the rows, the list of names that it looks in, and the check for a near miss that comes next are only tested.
+The season's rules have two limits:
+- The command keeps no record of the invoices that it has printed, and bills every match again on each run. So editing the rate card, the contract or an earlier match's sheets can change an invoice that was already sent, with no warning.
+- The same records can be billed in two matches. That happens, with no warning, if both name one appearances sheet by different paths, as with `..` or a link.
+
+One step of reading the appearances sheet is proved. Once a row's cells have been read, the sponsor's row is added unchanged to one broadcast, and another sponsor's is added to none. That step refuses a row only if it doesn't end after its start, or if it's the sponsor's and its broadcast isn't found. It's only tested that every row gets to that step, that the right broadcast is found, and that near misses are refused.
 
 The proofs take Stet's own packages as correct, including its big integers, its sorting and its comparison of names. They assume that memory doesn't run out, and say nothing about a call that panics.
 
