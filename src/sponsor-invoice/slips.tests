@@ -1,0 +1,97 @@
+// These tests run the real main on the files in example/, with a slip that has to stop the invoice.
+// The match is billed as a loss, whose right fee is R$ 9.910,00.
+import sponsor_invoice { SponsorLog }
+import server/scenarios { CommandResult, run_command, write_file }
+import ./main
+
+const rates: Str = embed "../../example/rates.json"
+const contract: Str = embed "../../example/contract.json"
+const audience: Str = embed "../../example/audience.csv"
+const appearances: Str = embed "../../example/appearances.csv"
+const season_contract: Str = embed "../../example/season-contract.json"
+const season_sheet: Str = embed "../../example/season.csv"
+const second_appearances: Str = embed "../../example/appearances-2.csv"
+
+const lone = "--rates rates --contract contract --audience audience.csv"
+const loss = "{lone} --appearances appearances.csv --result loss"
+const season = "--rates rates --contract season-contract --season season.csv"
+
+fn with_example(scene: fn()) {
+  files = [
+    ("rates", rates),
+    ("contract", contract),
+    ("audience.csv", audience),
+    ("appearances.csv", appearances),
+    ("season-contract", season_contract),
+    ("season.csv", season_sheet),
+    ("appearances-2.csv", second_appearances),
+  ]
+  scenarios.run(main.main, autostart: false, files: files.map(x => (x.0, x.1.bytes)), scene)
+}
+
+// The header is line 1.
+fn changed(sheet: Str, numbers: [Int], before: Str, after: Str) -> Text {
+  var lines = sheet.lines().map(line => "{line}\n")
+  for number in numbers { lines[number - 1] = lines[number - 1].replace(before, after) }
+  lines.join("")
+}
+
+fn refusal(exit_code: Int, message: Str) -> CommandResult {
+  CommandResult { exit_code, stderr: "sponsor-invoice: {message}\n" }
+}
+
+fn expect_fee(fee: Str, left_out: [Str] = ["\"Banco Ipê\""]) {
+  outcome = run_command(loss)
+  expect outcome.exit_code == 0 and outcome.stdout.ends_with(" {fee}\n")
+  expect outcome.stderr
+    == left_out.map(name => "sponsor-invoice: left out the rows for {name}\n").join("")
+}
+
+fn log_in(sheet: Str) -> SponsorLog {
+  sponsor_invoice.read_appearances(sheet, "Café Aurora", sponsor_invoice.read_audience(audience))
+}
+
+fn no_name(line: Int, written: Str) -> Text {
+  "line {line}: the sponsor \"{written}\" has no letter or digit: write the name in full"
+}
+
+test "a sponsor with no letter or digit is refused, at its first line" with scenarios {
+  (cell, written) = each((`""""`, `"`), ("”", "”"), ("\u{3003}", "\u{3003}"), ("-", "-"))
+  sheet = changed(appearances, [7, 8], "Café Aurora", cell)
+  with_example(() => {
+    write_file("appearances.csv", sheet)
+    expect run_command(loss) == refusal(1, "appearances.csv: {no_name(7, written)}")
+  })
+
+  expect ("{log_in(sheet).other_sponsors}" catch e { "{e}" }) == no_name(7, written)
+}
+
+test "a sponsor with no letter or digit is refused in a season" with scenarios {
+  with_example(() => {
+    write_file("appearances-2.csv", changed(second_appearances, [3], "Café Aurora", `""""`))
+    expect run_command(season) == refusal(1, "Round 2: appearances-2.csv: {no_name(3, `"`)}")
+  })
+}
+
+test "a word for a ditto mark is left out, and named" with scenarios {
+  with_example(() => {
+    write_file("appearances.csv", changed(appearances, [7, 8], "Café Aurora", "idem"))
+    expect_fee("R$ 6.670,00", left_out: ["\"Banco Ipê\"", "idem"])
+  })
+}
+
+test "another sponsor's name may be all digits, or in another script" with scenarios {
+  (name, shown) = each(("777", "777"), ("比亚迪", "\"比亚迪\""))
+  with_example(() => {
+    write_file("appearances.csv", changed(appearances, [4], "Banco Ipê", name))
+    expect_fee("R$ 9.910,00", left_out: [shown])
+  })
+}
+
+test "the contract's own sponsor needs no letter or digit" with scenarios {
+  with_example(() => {
+    write_file("contract", contract.replace("Café Aurora", "+"))
+    write_file("appearances.csv", appearances.replace("Café Aurora", "+"))
+    expect_fee("R$ 9.910,00")
+  })
+}
