@@ -87,3 +87,38 @@ test "a name with no letter or digit is never a near miss" {
   log = log_of(["+++", "---", "+ + +", "A"], "+++")
   expect log.broadcasts[0].appearances.size == 1 and log.other_sponsors == ["---", "+ + +", "A"]
 }
+
+const marks: List<Text> =
+  signs + invisibles + ["\"", "''", "”", "\u{3003}", "\u{02ba}", "—", "↑", "+"]
+
+// A name with no letter or digit. It has a mark, so it isn't blank.
+data Marks { before: List<Filler>, mark: u8, after: List<Filler> }
+
+fn Marks.name(self) -> Text {
+  @before.map(at => fillers[at]).join("")
+    + marks[@mark % marks.size]
+    + @after.map(at => fillers[at]).join("")
+}
+
+type Signer = with_letters(Places) | with_marks(Marks) | the_same
+
+test "a row whose sponsor has no letter or digit is counted or refused, and never left out" (
+  typed: Marks,
+  signer: Signer,
+  rows_above: u8,
+) {
+  name = typed.name()
+  sponsor = match signer {
+    :with_letters(places) => contract_name(places)
+    :with_marks(signed) => signed.name()
+    :the_same => name
+  }
+
+  is_sponsors = unicode.name_key(name) == unicode.name_key(sponsor)
+  log = log_of(List<Text>.filled(rows_above, "Rival") + [name, name], sponsor) catch e {
+    expect not is_sponsors and "{e}".starts_with("line {Int(rows_above) + 2}: the sponsor ")
+    return
+  }
+
+  expect log.broadcasts[0].appearances.size == 2 and is_sponsors
+}
