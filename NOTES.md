@@ -18,6 +18,7 @@ None.
 12. A season's total is never over its cap, nor under its floor once all its matches are in.
 13. Asking for the broadcasts' rows never changes the fee, or any other figure on the invoice.
 14. A row under a placement has exactly that broadcast's billed seconds, and its amount is less than a centavo from what they earned.
+15. A row whose sponsor has no letter or digit is counted, or stops the invoice. It's never left out.
 
 ## Other rules
 - The seconds of a joined interruption count toward the minimum length, but aren't billed.
@@ -35,7 +36,7 @@ None.
 - An invoice that a caller builds, or reads from JSON, has its amounts and its broadcasts' rows printed as given, even if they don't add up. A row's seconds and amount can't be negative.
 - A caller can't make a Line whose seconds don't add up. Reading one from JSON is refused, and building one panics.
 - In the sheets, a sponsor's or a broadcast's name matches whatever its case, but its accents count. A placement's name has to match the rate card exactly, once the spaces around its cell are dropped.
-- In a near miss, letters and digits are those of any script, including ². The ordinal signs º and ª count as symbols, so `1° Banco` and `1ª Banco` are near misses of `1º Banco`, and `1o Banco` isn't. A stroke counts as an accent, so ø is o, and æ counts as ae.
+- In a sponsor's name, letters and digits are those of any script, including ². The ordinal signs º and ª count as symbols, so `1° Banco` and `1ª Banco` are near misses of `1º Banco`, and `1o Banco` isn't. A stroke counts as an accent, so ø is o, and æ counts as ae.
 - `bill` refuses two broadcasts whose names a sheet would take for one. A rate card is refused if two placements' names differ only in the spaces around them.
 - A broadcast's length comes from its audience rows, so missing last minutes only show if one of the sponsor's records reaches them.
 - No invoice is made if a minute's audience is repeated, or missing before that broadcast's last, or if one of the sponsor's records has an unknown broadcast or placement, or outlasts the audience figures. Another sponsor's rows only have to be well formed.

@@ -44,8 +44,11 @@ Write an amount of money with no thousands separator and at most two digits afte
 
 Files are UTF-8. A sheet can use commas, or semicolons with decimal commas. Rows of blank cells are skipped, above the header or below it, and still count in line numbers. The appearances can cover all the sponsors: the command names those that it left out on standard error, so look there for a misspelling.
 
-A row's sponsor matches the contract's whatever its case. One that doesn't match, but has the same letters and digits in the same order, apart from case and accents, is a near miss, as `Cafe Aurora` and `CAFÉ-AURORA` are. º and ª count as symbols. The sheet is then refused, with the first such line and both spellings. An invisible character is shown by its code, as in `Café<U+00A0>Aurora`. A name with no letter or digit is never a near miss. There are two limits:
+A row's sponsor matches the contract's whatever its case. One that doesn't match, but has the same letters and digits in the same order, apart from case and accents, is a near miss, as `Cafe Aurora` and `CAFÉ-AURORA` are. º and ª count as symbols. The sheet is then refused, with the first such line and both spellings. An invisible character is shown by its code, as in `Café<U+00A0>Aurora`.
+
+A sponsor with no letter or digit, such as `"` or `-` for "the same as above", is refused too, unless it matches the contract's. Write the name in full on every row. These checks have three limits:
 - A wrong letter isn't caught. `Café Aurroa` is left out as another sponsor.
+- Nor is a word that stands for the name. A row with `idem` is left out, and named on standard error.
 - Two real sponsors need names that differ in a letter or a digit.
 
 A quoted cell can have several lines. But if its opening and closing quotes would each stand alone in a cell, were they plain text, they're ditto marks (`"`), and the sheet is refused whatever those rows hold. Other stray quotes, as in `"replay` on one line and `55"` on a later one, are only caught if they join a valid row to another or to the header. So they can still hide a row if it, or the one that it's joined to, is also malformed.
@@ -192,7 +195,7 @@ The season's rules have two limits:
 - The command keeps no record of the invoices that it has printed, and bills every match again on each run. So editing the rate card, the contract or an earlier match's sheets can change an invoice that was already sent, with no warning.
 - The same records can be billed in two matches. That happens, with no warning, if both name one appearances sheet by different paths, as with `..` or a link.
 
-One step of reading the appearances sheet is proved. Once a row's cells have been read, the sponsor's row is added unchanged to one broadcast, and another sponsor's is added to none. That step refuses a row only if it doesn't end after its start, or if it's the sponsor's and its broadcast isn't found. It's only tested that every row gets to that step, that the right broadcast is found, and that near misses are refused.
+One step of reading the appearances sheet is proved. Once a row's cells have been read, the sponsor's row is added unchanged to one broadcast, and another sponsor's is added to none. That step refuses a row only if it doesn't end after its start, or if it's the sponsor's and its broadcast isn't found. It's only tested that every row gets to that step, that the right broadcast is found, and that near misses and names with no letter or digit are refused.
 
 The proofs take Stet's own packages as correct, including its big integers, its sorting and its comparison of names. They assume that memory doesn't run out, and say nothing about a call that panics.
 
@@ -203,7 +206,7 @@ The proofs take Stet's own packages as correct, including its big integers, its 
 
 ## What's only tested
 - That the files give `bill` the right rate card, contract and audiences, every one of the sponsor's rows in the right broadcast, and none of another sponsor's. Generated matches are written as files, with rivals' rows, similar names and various layouts. Their invoices are compared with a separate, slow model, on generated rate cards and bonuses.
-- That a near miss of the sponsor's name is never left out, and that no other name is refused as one. Generated names are typed in many ways, and each assigned Unicode character is tried.
+- That a near miss of the sponsor's name is never left out, and that no other name is refused as one. That a name with no letter or digit is never left out either. Generated names are typed in many ways, and each assigned Unicode character is tried.
 - That a spreadsheet's empty rows are skipped, above the header or below it.
 - That a bad row, or a skipped or repeated minute, stops the invoice wherever it is in a sheet.
 - That an extra column never changes what's read, that two ditto marks never hide a row, and that other stray quotes can't join one valid row to another.

@@ -1,7 +1,7 @@
 // Draws a name's letters and digits, and types them in one way for the contract and in another for
 // the sheet. Only a different letter or digit may get a row left out.
 import csv
-import sponsor_invoice { SponsorLog }
+import sponsor_invoice { SheetError, SponsorLog }
 import unicode
 
 // Each has the ways to type one letter or digit.
@@ -84,8 +84,11 @@ test "a row with other letters or digits, or the same in another order, is left 
 }
 
 test "a name with no letter or digit is never a near miss" {
-  log = log_of(["+++", "---", "+ + +", "A"], "+++")
-  expect log.broadcasts[0].appearances.size == 1 and log.other_sponsors == ["---", "+ + +", "A"]
+  log = log_of(["+++", "A"], "+++")
+  expect log.broadcasts[0].appearances.size == 1 and log.other_sponsors == ["A"]
+
+  name = each("---", "+ + +")
+  expect log_of(["+++", name], "+++") fails SheetError.unnamed_sponsor(3, name)
 }
 
 const marks: List<Text> =

@@ -39,6 +39,7 @@ pub type SheetError =
   | ends_too_soon(line: Int)
   | hidden_row(line: Int)
   | near_miss(line: Int, in_sheet: Text, in_contract: Text)
+  | unnamed_sponsor(line: Int, in_sheet: Text)
   | repeated_match(line: Int, name: Text)
   | too_many_matches(line: Int, matches: Int)
   | repeated_appearances(line: Int, path: Text)
@@ -56,6 +57,9 @@ pub SheetError is Shown {
       :near_miss(line, in_sheet, in_contract) =>
         "line {line}: the sponsor {names.spelled_out(in_sheet)} nearly matches the contract's "
           + names.spelled_out(in_contract)
+      :unnamed_sponsor(line, in_sheet) =>
+        "line {line}: the sponsor {names.spelled_out(in_sheet)} has no letter or digit: "
+          + "write the name in full"
       :repeated_match(line, name) => "line {line}: the match {name} is already listed"
       :too_many_matches(line, matches) =>
         "line {line}: the contract's season has only {matches.with_noun("match", "matches")}"
@@ -107,17 +111,15 @@ pub fn read_appearances(sheet: Str, sponsor: Str, take broadcasts: List<Broadcas
     if add_row(edit broadcasts, broadcast_keys, sponsor_key, line, row) { return }
 
     is_new = other_sponsors.add(row.sponsor)
-    if is_new and is_near_miss(row.sponsor, sponsor_letters) {
-      fail SheetError.near_miss(line, row.sponsor, sponsor)
-    }
+    if not is_new { return }
+
+    // A ditto mark or a near miss may stand for the sponsor, so neither can be left out.
+    letters = names.letters_and_digits(row.sponsor)
+    if letters.is_empty() { fail SheetError.unnamed_sponsor(line, row.sponsor) }
+    if letters == sponsor_letters { fail SheetError.near_miss(line, row.sponsor, sponsor) }
   })
 
   SponsorLog { broadcasts, other_sponsors: other_sponsors.keys() }
-}
-
-// Says whether a name that doesn't match the sponsor's is too like it to be left out.
-fn is_near_miss(name: Str, sponsor_letters: Str) -> Bool {
-  not sponsor_letters.is_empty() and names.letters_and_digits(name) == sponsor_letters
 }
 
 spec fn is_record_of(appearance: Appearance, row: AppearanceRow) -> Bool {
