@@ -95,3 +95,35 @@ test "the contract's own sponsor needs no letter or digit" with scenarios {
     expect_fee("R$ 9.910,00")
   })
 }
+
+fn given_twice(option: Str) -> CommandResult { refusal(2, "{option} was given twice (see --help)") }
+
+test "a match's appearances can't be given as two sheets" with scenarios {
+  lines = appearances.lines()
+  with_example(() => {
+    write_file("tv.csv", lines[..8].join("\n"))
+    write_file("stream.csv", "{lines[0]}\n{lines[8]}")
+    expect run_command("{lone} --appearances tv.csv --appearances stream.csv --result loss")
+      == given_twice("--appearances")
+  })
+}
+
+test "no option that takes a value can be repeated, even with the same value" with scenarios {
+  (command, option) = each(
+    ("{loss} --result=win", "--result"),
+    ("{loss} --rates rates", "--rates"),
+    ("{loss} --contract contract", "--contract"),
+    ("{loss} --audience audience.csv", "--audience"),
+    ("{season} --season season.csv", "--season"),
+    ("{season} --match 'Round 1' --match 'Round 2'", "--match"),
+  )
+  with_example(() => { expect run_command(command) == given_twice(option) })
+}
+
+test "repeating a flag is harmless" with scenarios {
+  (command, flag) = (each(loss, "{season} --match 'Round 1'"), each("--json", "--by-broadcast"))
+  with_example(() => {
+    once = run_command("{command} {flag}")
+    expect once.exit_code == 0 and run_command("{command} {flag} {flag}") == once
+  })
+}
