@@ -53,5 +53,6 @@ None.
 - A statement has a line for what's still to earn only while the fees are under the season floor.
 - A match that's billed in a season has its name on its invoice, with or without season terms. In JSON it also has a `season_cut`, which is zero or negative. A lone match's invoice has neither.
 - A path in the season sheet may leave the sheet's folder by `..`, or be absolute. A blank one is refused. Appearances paths that differ only in `./` or a doubled slash count as written twice.
+- An option that's given twice is refused even if the value is the same. Repeating `--json` or `--by-broadcast` is harmless.
 - `--match` finds a name whatever its case, and the invoice has the sheet's spelling. Standard error still covers every match in the sheet.
 - In a season, a left-out sponsor is named once whatever its case, in its first spelling.

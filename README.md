@@ -29,7 +29,7 @@ Cut to the cap                                             -R$ 910,00
 Fee                                                      R$ 12.000,00
 ```
 
-Outranked seconds were billed at another placement. `--result` is `win`, `draw` or `loss`, and `--json` prints the invoice as JSON. The command exits with 1 for a mistake in the data, 2 for a wrong option or a file that can't be read, and 3 if the invoice couldn't be written.
+Outranked seconds were billed at another placement. `--result` is `win`, `draw` or `loss`, and `--json` prints the invoice as JSON. The command exits with 1 for a mistake in the data, 2 for a wrong option or a file that can't be read, and 3 if the invoice couldn't be written. An option that takes a value can only be given once, so a match has one appearances sheet for all its broadcasts.
 
 Start from the files in example/:
 

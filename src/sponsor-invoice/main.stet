@@ -196,7 +196,10 @@ fn report_error(exit_code: u8, message: Str) -> u8 {
 }
 
 fn main() -> u8 {
-  options = cli.read<Options>("sponsor-invoice") catch e { return cli.report(e) }
+  options = cli.read<Options>("sponsor-invoice", reject_repeats: true) catch e {
+    return cli.report(e)
+  }
+
   run(options) catch failure {
     return match failure {
       :wrong_option(message) =>
