@@ -1,6 +1,8 @@
 // These tests run the real main on the files in example/, with a slip that has to stop the invoice.
 // The match is billed as a loss, whose right fee is R$ 9.910,00.
-import sponsor_invoice { SponsorLog }
+import sim
+import sponsor_invoice { Appearance, Brl, Broadcast, Look, Percent, SponsorLog }
+import tasks
 import server/scenarios { CommandResult, run_command, write_file }
 import ./main
 
@@ -126,4 +128,50 @@ test "repeating a flag is harmless" with scenarios {
     once = run_command("{command} {flag}")
     expect once.exit_code == 0 and run_command("{command} {flag} {flag}") == once
   })
+}
+
+fn no_share(line: Int) -> Text {
+  "line {line}: the logo takes none of the screen: remove the row, or write at least 0.01"
+}
+
+test "a logo with no share of the screen is refused, even in a glimpse" with scenarios {
+  (line, before, after) = each((2, ",6,", ",0,"), (6, ",0.4,", ",0.00,"))
+  sheet = changed(appearances, [line], before, after)
+  with_example(() => {
+    write_file("appearances.csv", sheet)
+    expect run_command(loss) == refusal(1, "appearances.csv: {no_share(line)}")
+  })
+
+  expect ("{log_in(sheet).other_sponsors}" catch e { "{e}" }) == no_share(line)
+}
+
+test "a logo with no share of the screen is refused in a season" with scenarios {
+  with_example(() => {
+    write_file("appearances-2.csv", changed(second_appearances, [3], ",2,", ",0,"))
+    expect run_command(season) == refusal(1, "Round 2: appearances-2.csv: {no_share(3)}")
+  })
+}
+
+test "the least share is billed, and another sponsor's row may have none" with scenarios {
+  (line, before, after, fee) =
+    each((2, ",6,", ",0.01,", "R$ 7.910,00"), (4, ",2.5,", ",0,", "R$ 9.910,00"))
+  with_example(() => {
+    write_file("appearances.csv", changed(appearances, [line], before, after))
+    expect_fee(fee)
+  })
+}
+
+// Builds ten seconds of the shirt front as a caller would, and bills them.
+fn shirt_exposure(screen_percent: Percent) -> Brl {
+  look = Look { screen_percent, position: :center, competing_logos: 0 }
+  shirt = Appearance { placement: "shirt front", start: 10, end: 20, look }
+  tv = Broadcast { name: "TV", audience: [2_000_000], appearances: [shirt] }
+  card = sponsor_invoice.read_rate_card(rates)
+  sponsor_invoice.bill(card, sponsor_invoice.read_contract(contract), [tv], :loss).exposure
+}
+
+test "a caller who builds a record with no share of the screen gets no invoice" {
+  sim.allow_panics(1)
+  expect shirt_exposure(0.01) == 1000
+  expect tasks.isolated(() => shirt_exposure(0)) fails tasks.StopReport { .. }
 }
