@@ -15,8 +15,9 @@ pub type Count = Int where it >= 0, "can't be negative"
 pub type Name = Text where not it.is_blank(), "can't be blank"
 pub type Position = center | edge | corner
 
-// How a logo looks on screen.
+// How a logo looks on screen. One that takes none of it wasn't seen, so it has no Look to bill.
 pub data Look { screen_percent: Percent, position: Position, competing_logos: Count }
+  where screen_percent > 0, "screen_percent must be at least 0.01"
 
 // A place where a logo is shown. `rate` is the price of one second before a million viewers.
 pub data Placement { name: Name, rate: Amount }
