@@ -94,7 +94,7 @@ test "a name with no letter or digit is never a near miss" {
 const marks: List<Text> =
   signs + invisibles + ["\"", "''", "”", "\u{3003}", "\u{02ba}", "—", "↑", "+"]
 
-// A name with no letter or digit. It has a mark, so it isn't blank.
+// A name with no letter or digit. It's blank if it has only spaces, of any width.
 data Marks { before: List<Filler>, mark: u8, after: List<Filler> }
 
 fn Marks.name(self) -> Text {
@@ -118,10 +118,20 @@ test "a row whose sponsor has no letter or digit is counted or refused, and neve
   }
 
   is_sponsors = unicode.name_key(name) == unicode.name_key(sponsor)
+  line = Int(rows_above) + 2
   log = log_of(List<Text>.filled(rows_above, "Rival") + [name, name], sponsor) catch e {
-    expect not is_sponsors and "{e}".starts_with("line {Int(rows_above) + 2}: the sponsor ")
+    if name.is_blank() {
+      expect "{e}" == "sponsor: can't be blank, on line {line}"
+    } else {
+      expect not is_sponsors and "{e}".starts_with("line {line}: the sponsor ")
+    }
+
     return
   }
 
   expect log.broadcasts[0].appearances.size == 2 and is_sponsors
+}
+
+test "a sponsor that's only a zero-width space is refused as blank" {
+  expect log_of(["\u{200b}"], "A") fails csv.RecordError { column: "sponsor", line: 2, .. }
 }
