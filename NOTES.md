@@ -19,6 +19,7 @@ None.
 13. Asking for the broadcasts' rows never changes the fee, or any other figure on the invoice.
 14. A row under a placement has exactly that broadcast's billed seconds, and its amount is less than a centavo from what they earned.
 15. A row whose sponsor has no letter or digit is counted, or stops the invoice. It's never left out.
+16. A logo with no share of the screen is never billed.
 
 ## Other rules
 - The seconds of a joined interruption count toward the minimum length, but aren't billed.
@@ -39,7 +40,7 @@ None.
 - In a sponsor's name, letters and digits are those of any script, including ². The ordinal signs º and ª count as symbols, so `1° Banco` and `1ª Banco` are near misses of `1º Banco`, and `1o Banco` isn't. A stroke counts as an accent, so ø is o, and æ counts as ae.
 - `bill` refuses two broadcasts whose names a sheet would take for one. A rate card is refused if two placements' names differ only in the spaces around them.
 - A broadcast's length comes from its audience rows, so missing last minutes only show if one of the sponsor's records reaches them.
-- No invoice is made if a minute's audience is repeated, or missing before that broadcast's last, or if one of the sponsor's records has an unknown broadcast or placement, or outlasts the audience figures. Another sponsor's rows only have to be well formed.
+- No invoice is made if a minute's audience is repeated, or missing before that broadcast's last, or if one of the sponsor's records has an unknown broadcast or placement, or outlasts the audience figures. Another sponsor's rows only have to be well formed, and may have 0 percent of the screen.
 - A rate, floor, cap or bonus with more than two digits after the point is refused with its field's name. That holds if they're zeros, if it's in quotes or has an exponent (`1.200e4`), and if it's the bonus for another result.
 - Without quotes, `12.000,00` and `1.200.000` aren't JSON, so the refusal gives their position in the file and not their field.
 - A count in a sheet may be written as `2.0`. One with a thousands separator is refused, and so is an unknown field in a JSON file. Extra columns in a sheet are ignored, even if they share a heading. A column that's read can't be repeated.

@@ -40,6 +40,8 @@ Start from the files in example/:
 | audience.csv | Each broadcast's viewers in every minute, from minute 0. |
 | appearances.csv | A row for each time that a logo was seen. `start` and `end` are whole seconds from the start of that broadcast, as `1:02:03`, `62:03` or `3723`, so 0:10 to 0:20 is ten seconds. `screen_percent` is the logo's share of the screen, and `position` is `center`, `edge` or `corner`. |
 
+A `screen_percent` of 0 is refused in any of the sponsor's rows, even a glimpse, since it could mean hidden or tiny. Remove the row, or write at least 0.01.
+
 Write an amount of money with no thousands separator and at most two digits after the point, as `12000` or `12000.00`. `12.000` is refused.
 
 Files are UTF-8. A sheet can use commas, or semicolons with decimal commas. Rows of blank cells are skipped, above the header or below it, and still count in line numbers. The appearances can cover all the sponsors: the command names those that it left out on standard error, so look there for a misspelling.
@@ -195,14 +197,14 @@ The season's rules have two limits:
 - The command keeps no record of the invoices that it has printed, and bills every match again on each run. So editing the rate card, the contract or an earlier match's sheets can change an invoice that was already sent, with no warning.
 - The same records can be billed in two matches. That happens, with no warning, if both name one appearances sheet by different paths, as with `..` or a link.
 
-One step of reading the appearances sheet is proved. Once a row's cells have been read, the sponsor's row is added unchanged to one broadcast, and another sponsor's is added to none. That step refuses a row only if it doesn't end after its start, or if it's the sponsor's and its broadcast isn't found. It's only tested that every row gets to that step, that the right broadcast is found, and that near misses and names with no letter or digit are refused.
+One step of reading the appearances sheet is proved. Once a row's cells have been read, the sponsor's row is added unchanged to one broadcast, and another sponsor's is added to none. That step refuses a row only if it doesn't end after its start, or if it's the sponsor's and either its broadcast isn't found or its `screen_percent` is 0. It's only tested that every row gets to that step, that the right broadcast is found, and that near misses and names with no letter or digit are refused.
 
 The proofs take Stet's own packages as correct, including its big integers, its sorting and its comparison of names. They assume that memory doesn't run out, and say nothing about a call that panics.
 
 ## What's checked at run time
 - That a line's total seconds fit in an Int. Passing that would take more audience figures than memory holds.
 - That a sheet's header row is still there when it's read a second time.
-- That a value which a caller builds is valid for its type, such as an Appearance that ends after its start, or a Line whose seconds add up. The readers refuse a bad value, and building one panics.
+- That a value which a caller builds is valid for its type, such as an Appearance that ends after its start, a Look that takes some of the screen, or a Line whose seconds add up. The readers refuse a bad value, and building one panics. So a logo with no share of the screen never reaches `bill`.
 
 ## What's only tested
 - That the files give `bill` the right rate card, contract and audiences, every one of the sponsor's rows in the right broadcast, and none of another sponsor's. Generated matches are written as files, with rivals' rows, similar names and various layouts. Their invoices are compared with a separate, slow model, on generated rate cards and bonuses.

@@ -15,7 +15,8 @@ type Spelling = usual | capitals | lower_case | separate_accents | padded
 type TimeStyle = seconds | minutes | hours
 
 // A row of the appearances sheet. A rival's may have a broadcast or a placement that the match
-// doesn't, and if it's late, it's an hour after the audience figures end.
+// doesn't. If it's late, it's an hour after the audience figures end, and if it's hidden, it takes
+// none of the screen.
 data Entry {
   shot: Shot,
   owner: Owner,
@@ -24,7 +25,7 @@ data Entry {
   time_style: TimeStyle,
 }
 
-type Owner = ours | theirs(Rival, is_late: Bool)
+type Owner = ours | theirs(Rival, is_late: Bool, is_hidden: Bool)
 
 // The seed shuffles the columns, and the audience's rows.
 data Layout {
@@ -138,16 +139,17 @@ fn audience_rows(terms: Terms, layout: Layout) -> List<List<Text>> {
 fn Entry.row(self, terms: Terms, layout: Layout) -> List<Text> {
   (name, shot, delay) = match @owner {
     :ours => (sponsor, @shot.fitted(terms), 0)
-    :theirs(rival, is_late) => (rivals[rival][..], @shot, if is_late { 3600 } else { 0 })
+    :theirs(rival, is_late, _) => (rivals[rival][..], @shot, if is_late { 3600 } else { 0 })
   }
 
+  size = if @owner is :theirs(_, _, true) { 0 } else { shot.size() }
   [
     @feed_spelling.of(feed_names[shot.feed]),
     @sponsor_spelling.of(name),
     place_names[shot.place],
     @time_style.write(shot.start + delay),
     @time_style.write(shot.end() + delay),
-    decimal(shot.size(), 2, if layout.has_semicolons { "," } else { "." }),
+    decimal(size, 2, if layout.has_semicolons { "," } else { "." }),
     shot.position.name,
     "{shot.logos}",
   ]
@@ -195,7 +197,7 @@ test "every name that was left out is reported, and the sponsor's never is" (
 ) {
   var left_out = List<Text>()
   for entry in entries {
-    if entry.owner is :theirs(rival, _) {
+    if entry.owner is :theirs(rival, _, _) {
       _ = left_out.push_unique(entry.sponsor_spelling.of(rivals[rival]).trim())
     }
   }
@@ -216,7 +218,12 @@ test "an invoice from the files matches the model's" (
   expect billed(log_of(entries, terms, layout), terms) == model(our_shots(entries, terms), terms)
 }
 
-type Mistake = unknown_broadcast | unknown_placement | outlasts_the_audience | ends_at_its_start
+type Mistake =
+  | unknown_broadcast
+  | unknown_placement
+  | outlasts_the_audience
+  | ends_at_its_start
+  | no_screen_share
 
 test "one bad row of the sponsor's stops the invoice, wherever it is" (
   entries: List<Entry>,
@@ -233,6 +240,7 @@ test "one bad row of the sponsor's stops the invoice, wherever it is" (
     :unknown_placement => row[2] = unicode.upper(row[2])
     :outlasts_the_audience => row[4] = "{terms.audiences[shot.feed].size * 60 + 1}"
     :ends_at_its_start => row[4] = "{shot.start}"
+    :no_screen_share => row[5] = "0"
   }
 
   var rows = entries.map(entry => entry.row(terms, layout))
@@ -249,6 +257,8 @@ test "one bad row of the sponsor's stops the invoice, wherever it is" (
       expect billed(read_sheets(audience, rows, layout), terms) fails Problem.no_audience(_, _)
     :ends_at_its_start =>
       expect read_sheets(audience, rows, layout) fails SheetError.ends_too_soon(_)
+    :no_screen_share =>
+      expect read_sheets(audience, rows, layout) fails SheetError.no_screen_share(_)
   }
 }
 

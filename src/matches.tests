@@ -74,7 +74,7 @@ pub data Shot {
 pub fn Shot.end(self) -> Int { @start + @seconds }
 
 // The logo's size in hundredths of a percent. It's often on a band's edge, or just under it.
-pub fn Shot.size(self) -> Int { max(@percent * 100 - Int(@is_just_under), 0) }
+pub fn Shot.size(self) -> Int { max(@percent * 100 - Int(@is_just_under), 1) }
 
 // Moves the shot to one of the broadcasts and placements that the match has.
 pub fn Shot.fitted(self, terms: Terms) -> Shot {

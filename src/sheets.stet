@@ -37,6 +37,7 @@ pub type SheetError =
   | missing_minute(broadcast: Text, minute: Int)
   | unknown_broadcast(line: Int, broadcast: Text)
   | ends_too_soon(line: Int)
+  | no_screen_share(line: Int)
   | hidden_row(line: Int)
   | near_miss(line: Int, in_sheet: Text, in_contract: Text)
   | unnamed_sponsor(line: Int, in_sheet: Text)
@@ -53,6 +54,8 @@ pub SheetError is Shown {
       :missing_minute(broadcast, minute) => "{broadcast} has no audience for minute {minute}"
       :unknown_broadcast(line, broadcast) => "line {line}: {broadcast} has no audience figures"
       :ends_too_soon(line) => "line {line}: the end has to be after the start"
+      :no_screen_share(line) =>
+        "line {line}: the logo takes none of the screen: remove the row, or write at least 0.01"
       :hidden_row(line) => "line {line}: a quote opens here, and takes a later row into its cell"
       :near_miss(line, in_sheet, in_contract) =>
         "line {line}: the sponsor {names.spelled_out(in_sheet)} nearly matches the contract's "
@@ -153,8 +156,9 @@ fn add_row(
   require broadcast_keys.size == broadcasts.size
   spec is_sponsors = unicode.name_key(row.sponsor) == sponsor_key
   spec home = broadcast_keys.find(unicode.name_key(row.broadcast))
+  spec cannot_be_added = home is none or row.screen_percent == 0
 
-  claim fails == (row.end.seconds <= row.start.seconds or (is_sponsors and home is none))
+  claim fails == (row.end.seconds <= row.start.seconds or (is_sponsors and cannot_be_added))
   claim if succeeds { result == is_sponsors }
   claim broadcasts.size == (old broadcasts).size
   claim every at, before in old broadcasts {
@@ -171,6 +175,8 @@ fn add_row(
 
   at = broadcast_keys.find(unicode.name_key(row.broadcast))
     else fail SheetError.unknown_broadcast(line, row.broadcast)
+  if row.screen_percent == 0 { fail SheetError.no_screen_share(line) }
+
   look = Look {
     screen_percent: row.screen_percent,
     position: row.position,
