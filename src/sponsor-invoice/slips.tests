@@ -161,17 +161,42 @@ test "the least share is billed, and another sponsor's row may have none" with s
   })
 }
 
+fn exposure(broadcasts: [Broadcast]) -> Brl {
+  card = sponsor_invoice.read_rate_card(rates)
+  sponsor_invoice.bill(card, sponsor_invoice.read_contract(contract), broadcasts, :loss).exposure
+}
+
 // Builds ten seconds of the shirt front as a caller would, and bills them.
 fn shirt_exposure(screen_percent: Percent) -> Brl {
   look = Look { screen_percent, position: :center, competing_logos: 0 }
   shirt = Appearance { placement: "shirt front", start: 10, end: 20, look }
-  tv = Broadcast { name: "TV", audience: [2_000_000], appearances: [shirt] }
-  card = sponsor_invoice.read_rate_card(rates)
-  sponsor_invoice.bill(card, sponsor_invoice.read_contract(contract), [tv], :loss).exposure
+  exposure([Broadcast { name: "TV", audience: [2_000_000], appearances: [shirt] }])
 }
 
 test "a caller who builds a record with no share of the screen gets no invoice" {
   sim.allow_panics(1)
   expect shirt_exposure(0.01) == 1000
   expect tasks.isolated(() => shirt_exposure(0)) fails tasks.StopReport { .. }
+}
+
+fn read_for(sponsor: Str, broadcasts: [Broadcast]) -> List<Broadcast> {
+  sponsor_invoice.read_appearances(appearances, sponsor, broadcasts).broadcasts
+}
+
+test "each sponsor can start from the audience as it was read" {
+  audiences = sponsor_invoice.read_audience(audience)
+  expect exposure(read_for("Café Aurora", audiences)) == 9910
+  expect exposure(read_for("Banco Ipê", audiences)) == 1800
+}
+
+test "appearances can't be read into broadcasts that came back with records" {
+  sponsor = each("Banco Ipê", "Café Aurora")
+  used = read_for("Café Aurora", sponsor_invoice.read_audience(audience))
+  expect ("{exposure(read_for(sponsor, used))}" catch e { "{e}" })
+    == "TV already has appearances: start each sponsor from the audience as it was read"
+}
+
+test "broadcasts that came back with no records can be used again" {
+  unused = read_for("Sol", sponsor_invoice.read_audience(audience))
+  expect exposure(read_for("Banco Ipê", unused)) == 1800
 }
