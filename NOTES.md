@@ -20,6 +20,7 @@ None.
 14. A row under a placement has exactly that broadcast's billed seconds, and its amount is less than a centavo from what they earned.
 15. A row whose sponsor has no letter or digit is counted, or stops the invoice. It's never left out.
 16. A logo with no share of the screen is never billed.
+17. Reading a sheet for a sponsor never returns another's records.
 
 ## Other rules
 - The seconds of a joined interruption count toward the minimum length, but aren't billed.

@@ -139,6 +139,8 @@ fn invoice_for_a_win(rates: Str, terms: Str, audience: Str, appearances: Str) ->
 }
 ```
 
+To bill several sponsors, start each from the audience as it was read, which is `audiences` here, and not from another's `log.broadcasts`. A record doesn't say whose it is, so `read_appearances` fails if any broadcast already has one, even for the same sponsor, and names the first.
+
 For a season, add its matches to a `Season` in the order played. Here `sheet_at` returns the text at a path that the season sheet gives:
 
 ```stet
@@ -208,6 +210,7 @@ The proofs take Stet's own packages as correct, including its big integers, its 
 
 ## What's only tested
 - That the files give `bill` the right rate card, contract and audiences, every one of the sponsor's rows in the right broadcast, and none of another sponsor's. Generated matches are written as files, with rivals' rows, similar names and various layouts. Their invoices are compared with a separate, slow model, on generated rate cards and bonuses.
+- That reading a sheet for several sponsors in turn gives each just its own records, or is refused.
 - That a near miss of the sponsor's name is never left out, and that no other name is refused as one. That a name with no letter or digit is never left out either. Generated names are typed in many ways, and each assigned Unicode character is tried.
 - That a spreadsheet's empty rows are skipped, above the header or below it.
 - That a bad row, or a skipped or repeated minute, stops the invoice wherever it is in a sheet.

@@ -77,10 +77,10 @@ pub fn read_audience(sheet: Str) -> List<Broadcast>
   sheets.read_audience(sheet)
 }
 
-// Reads the appearances from CSV, and adds the sponsor's to what `read_audience` returned. A name
-// that doesn't match the sponsor's is refused if it has the same letters and digits, or has none.
-// Show the result's `other_sponsors` to the user, since a name with a wrong letter would be among
-// them.
+// Reads the appearances from CSV, and adds the sponsor's to what `read_audience` returned. It
+// refuses broadcasts that already have a record, so start each sponsor from that. A name that
+// doesn't match the sponsor's is refused if it has the same letters and digits, or has none. Show
+// the result's `other_sponsors` to the user, since a name with a wrong letter would be among them.
 pub fn read_appearances(sheet: Str, sponsor: Str, take audiences: List<Broadcast>) -> SponsorLog
     fails SheetError | csv.ParseError | csv.RecordError {
   sheets.read_appearances(sheet, sponsor, audiences)

@@ -35,6 +35,7 @@ pub type SheetError =
   | missing_column(name: Text)
   | repeated_minute(line: Int, broadcast: Text, minute: Int)
   | missing_minute(broadcast: Text, minute: Int)
+  | has_appearances(broadcast: Text)
   | unknown_broadcast(line: Int, broadcast: Text)
   | ends_too_soon(line: Int)
   | no_screen_share(line: Int)
@@ -52,6 +53,8 @@ pub SheetError is Shown {
       :repeated_minute(line, broadcast, minute) =>
         "line {line}: {broadcast} already has an audience for minute {minute}"
       :missing_minute(broadcast, minute) => "{broadcast} has no audience for minute {minute}"
+      :has_appearances(broadcast) =>
+        "{broadcast} already has appearances: start each sponsor from the audience as it was read"
       :unknown_broadcast(line, broadcast) => "line {line}: {broadcast} has no audience figures"
       :ends_too_soon(line) => "line {line}: the end has to be after the start"
       :no_screen_share(line) =>
@@ -106,6 +109,11 @@ pub data SponsorLog { broadcasts: List<Broadcast>, other_sponsors: List<Text> }
 
 // Adds the sponsor's rows to the broadcasts that `read_audience` returned.
 pub fn read_appearances(sheet: Str, sponsor: Str, take broadcasts: List<Broadcast>) -> SponsorLog {
+  // A record doesn't say whose it is, so one that's already there could be another sponsor's.
+  for broadcast in broadcasts {
+    if not broadcast.appearances.is_empty() { fail SheetError.has_appearances(broadcast.name) }
+  }
+
   var other_sponsors = Set<Text>()
   sponsor_key = unicode.name_key(sponsor)
   sponsor_letters = names.letters_and_digits(sponsor)
