@@ -200,3 +200,60 @@ test "broadcasts that came back with no records can be used again" {
   unused = read_for("Sol", sponsor_invoice.read_audience(audience))
   expect exposure(read_for("Banco Ipê", unused)) == 1800
 }
+
+// Adds three columns, which are empty but for the cells that start at that line.
+fn with_extras(sheet: Str, first_line: Int, cells: [Text]) -> Text {
+  var lines = List<Text>()
+  for at, line in sheet.lines() {
+    extras = if at == 0 { "camera,scene,notes" } else { cells.get(at + 1 - first_line) else ",," }
+    lines.push("{line},{extras}\n")
+  }
+
+  lines.join("")
+}
+
+const four_strays: List<Text> = [`"wide,,`, `,55","replay`, `,55",`]
+const with_dittos: List<Text> = [`",,`, `,55","replay`, `,",`]
+
+fn hidden_row(file: Str, line: Int) -> CommandResult {
+  refusal(1, "{file}: line {line}: a quote opens here, and takes a later row into its cell")
+}
+
+test "four stray quotes don't hide appearances" with scenarios {
+  with_example(() => {
+    write_file("appearances.csv", with_extras(appearances, 4, each(four_strays, with_dittos)))
+    expect run_command(loss) == hidden_row("appearances.csv", 4)
+  })
+}
+
+test "four stray quotes don't hide a season's matches" with scenarios {
+  three_rounds = "{season_sheet}Round 3,loss,audience.csv,appearances-3.csv\n"
+  with_example(() => {
+    write_file("appearances-3.csv", second_appearances)
+    write_file("season.csv", three_rounds)
+    expect run_command(season).stdout
+      .lines()
+      .any(line => line.starts_with("Total") and line.ends_with(" R$ 25.000,00"))
+
+    write_file("season.csv", with_extras(three_rounds, 2, four_strays))
+    expect run_command(season) == hidden_row("season.csv", 2)
+  })
+}
+
+test "four stray quotes don't hide audience figures" with scenarios {
+  with_example(() => {
+    write_file("audience.csv", with_extras("{audience}Radio,0,1\nPay TV,0,9\n", 5, four_strays))
+    expect run_command(loss) == hidden_row("audience.csv", 5)
+  })
+}
+
+test "a row can have two real notes of several lines" with scenarios {
+  notes: List<Text> = [
+    "\"wide,\nthen close\",,\"replay, slow motion\nchecked twice, by two people\"",
+    `,"55"" screen",`,
+  ]
+  with_example(() => {
+    write_file("appearances.csv", with_extras(appearances, 4, notes))
+    expect_fee("R$ 9.910,00")
+  })
+}
