@@ -1,0 +1,120 @@
+// Draws sheets of valid rows, with any number of extra columns, real notes and stray quotes.
+import random
+import sponsor_invoice { Contract }
+
+table Kind    | header: Str {
+  audience    | "broadcast,minute,viewers"
+  appearances | "broadcast,sponsor,placement,start,end,screen_percent,position,competing_logos"
+  season      | "match,result,audience,appearances"
+}
+
+// Line 0 is the header.
+fn Kind.line(self, number: Int) -> Text {
+  if number == 0 { return @header }
+  match self {
+    :audience => "Feed {number},0,5"
+    :appearances => "TV,Sol,shirt,{number},9,2,center,0"
+    :season => "Round {number},win,tv.csv,{number}.csv"
+  }
+}
+
+// Returns all that's read from the sheet.
+fn Kind.contents(self, sheet: Str) -> Text {
+  match self {
+    :audience => "{sponsor_invoice.read_audience(sheet)}"
+    :appearances => {
+      audiences = sponsor_invoice.read_audience("broadcast,minute,viewers\nTV,0,5")
+      "{sponsor_invoice.read_appearances(sheet, "Sol", audiences)}"
+    }
+    :season => "{sponsor_invoice.read_season(sheet, Contract { sponsor: "Sol" })}"
+  }
+}
+
+table Separator | text: Str {
+  comma         | ","
+  semicolon     | ";"
+  tab           | "\t"
+  bar           | "|"
+}
+
+type Rows = Int where 1 <= it <= 5
+type Position = Int where 0 <= it <= 9
+type Positions = List<Position> where 1 <= it.size <= 8
+
+// An extra column is put in at each position, or at the end if the row is shorter.
+data Layout {
+  kind: Kind,
+  rows: Rows,
+  extras: Positions,
+  separator: Separator,
+  is_from_windows: Bool,
+}
+
+// `notes` has the extra cells of the header, and then those of each row.
+fn Layout.sheet(self, notes: [Text]) -> Text {
+  var text = ""
+  for number in 0..=@rows {
+    var cells = @kind.line(number).split(',').map(cell => "{cell}")
+    for at, position in @extras.sorted() {
+      cells.insert(min(position + at, cells.size), notes[number * @extras.size + at])
+    }
+
+    text += cells.join(",") + "\n"
+  }
+
+  text.replace(",", @separator.text).replace("\n", if @is_from_windows { "\r\n" } else { "\n" })
+}
+
+fn Layout.note_count(self) -> Int { (@rows + 1) * @extras.size }
+
+fn Layout.contents_without_notes(self) -> Text {
+  @kind.contents(List.filled_by(@rows + 1, number => @kind.line(number)).join("\n"))
+}
+
+// The sheet is still CSV if one of these is between two stray quotes.
+const simple_notes: List<Text> = ["", "replay", `""`, `""""`, `","`]
+
+const real_notes: List<Text> =
+  simple_notes + [`"a, b"`, `"55"" screen"`, "\"wide,\nthen close\"", "\"a\n\nb,c,d,e\nf\""]
+
+const opening_strays: List<Text> = [`"wide`, `"`]
+const closing_strays: List<Text> = [`55"`, `"`]
+
+// Most stray quotes leave a sheet invalid as CSV. To get past that often, these open and close in
+// turn.
+fn notes_with_strays(count: Int, edit rng: random.Rng) -> List<Text> {
+  var notes = List<Text>(), is_open = false
+  rarity = 2 + rng.below(4)
+  for _ in 0..count {
+    is_stray = rng.below(rarity) == 0
+    choices = if is_stray {
+      if is_open { closing_strays } else { opening_strays }
+    } else {
+      if is_open { simple_notes } else { real_notes }
+    }
+
+    notes.push(choices[rng.below(choices.size)])
+    if is_stray { is_open = not is_open }
+  }
+
+  notes
+}
+
+test "a sheet of valid rows is read whole or refused, whatever stray quotes it has" (
+  layout: Layout,
+  seed: u32,
+) {
+  var rng = random.new(seed)
+  whole = layout.contents_without_notes()
+  for _ in 0..100 {
+    sheet = layout.sheet(notes_with_strays(layout.note_count(), edit rng))
+    contents = layout.kind.contents(sheet) catch _ { continue }
+    expect (sheet, contents) == (sheet, whole)
+  }
+}
+
+test "a sheet with real notes in any number of columns is read whole" (layout: Layout, seed: u32) {
+  var rng = random.new(seed)
+  notes = List.filled_by(layout.note_count(), _ => real_notes[rng.below(real_notes.size)])
+  expect layout.kind.contents(layout.sheet(notes)) == layout.contents_without_notes()
+}
