@@ -21,6 +21,7 @@ None.
 15. A row whose sponsor has no letter or digit is counted, or stops the invoice. It's never left out.
 16. A logo with no share of the screen is never billed.
 17. Reading a sheet for a sponsor never returns another's records.
+18. Stray quotes never join one valid row to another, or to the header, in any of the three sheets.
 
 ## Other rules
 - The seconds of a joined interruption count toward the minimum length, but aren't billed.
@@ -47,6 +48,8 @@ None.
 - A count in a sheet may be written as `2.0`. One with a thousands separator is refused, and so is an unknown field in a JSON file. Extra columns in a sheet are ignored, even if they share a heading. A column that's read can't be repeated.
 - A blank row above the header can have any separator and any number of cells. Below it, one has to match the header in both, unless its line is empty.
 - A ditto mark may have spaces beside it, and counts in the header or in a row that's otherwise blank. If the marks leave the sheet invalid as CSV, as with a row of the wrong length, the refusal says that instead.
+- A row of several lines is refused if taking some of its quotes as plain text would make two valid rows of it, or a header and a valid row. So a real note is refused too, if its lines can be read as such rows.
+- Quotes that open and close on one line make a quoted cell. If they're strays, the row is too short and is refused, unless strays shorten the header by as much. Then a cell can be read from the wrong column.
 - A sponsor with no appearances gets an invoice for its bonus or its floor, and the command warns of it.
 - A weight is 0 to 100, with up to four decimal places. A screen percent has up to two. Both may end in more zeros, so `1.000` is 1.
 - Earnings over about R$ 92 quadrillion are refused, even if there's a cap. So is a season whose fees, or whose amounts for one placement, add up to more than that.

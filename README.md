@@ -53,7 +53,7 @@ A sponsor with no letter or digit, such as `"` or `-` for "the same as above", i
 - Nor is a word that stands for the name. A row with `idem` is left out, and named on standard error.
 - Two real sponsors need names that differ in a letter or a digit.
 
-A quoted cell can have several lines. But if its opening and closing quotes would each stand alone in a cell, were they plain text, they're ditto marks (`"`), and the sheet is refused whatever those rows hold. Other stray quotes, as in `"replay` on one line and `55"` on a later one, are only caught if they join a valid row to another or to the header. So they can still hide a row if it, or the one that it's joined to, is also malformed.
+A quoted cell can have several lines. But if its opening and closing quotes would each stand alone in a cell, were they plain text, they're ditto marks (`"`), and the sheet is refused whatever those rows hold. Other stray quotes, as in `"replay` on one line and `55"` on a later one, are only caught if they join a valid row to another or to the header, however many quotes and columns that takes. So they can still hide a row if it, or the one that it's joined to, is also malformed.
 
 ## What each broadcast earned
 Add `--by-broadcast` to the command above:
@@ -214,7 +214,7 @@ The proofs take Stet's own packages as correct, including its big integers, its 
 - That a near miss of the sponsor's name is never left out, and that no other name is refused as one. That a name with no letter or digit is never left out either. Generated names are typed in many ways, and each assigned Unicode character is tried.
 - That a spreadsheet's empty rows are skipped, above the header or below it.
 - That a bad row, or a skipped or repeated minute, stops the invoice wherever it is in a sheet.
-- That an extra column never changes what's read, that two ditto marks never hide a row, and that other stray quotes can't join one valid row to another.
+- That an extra column with no stray quotes never changes what's read, that two ditto marks never hide a row, and that other stray quotes can't join one valid row to another or to the header. All three sheets are generated with any number of stray quotes and real notes, in up to eight extra columns.
 - That an amount of money is read as it was written, or refused. Generated amounts are tried in every field, with and without separators.
 - Reading the season sheet, its refusals, and finding a match's invoice by its name. Generated seasons are also compared with a slow model.
 - Which of a placement's rows are rounded up, and that the rows have the audience sheet's order and spelling. Generated matches' rows are compared with the slow model.

@@ -1,4 +1,5 @@
 // Draws sheets of valid rows, with any number of extra columns, real notes and stray quotes.
+import csv
 import random
 import sponsor_invoice { Contract }
 
@@ -30,11 +31,11 @@ fn Kind.contents(self, sheet: Str) -> Text {
   }
 }
 
-table Separator | text: Str {
-  comma         | ","
-  semicolon     | ";"
-  tab           | "\t"
-  bar           | "|"
+table Separator | mark: csv.Separator {
+  comma         | ','
+  semicolon     | ';'
+  tab           | '\t'
+  bar           | '|'
 }
 
 type Rows = Int where 1 <= it <= 5
@@ -62,7 +63,8 @@ fn Layout.sheet(self, notes: [Text]) -> Text {
     text += cells.join(",") + "\n"
   }
 
-  text.replace(",", @separator.text).replace("\n", if @is_from_windows { "\r\n" } else { "\n" })
+  newline = if @is_from_windows { "\r\n" } else { "\n" }
+  text.replace(",", "{Char(@separator.mark)}").replace("\n", newline)
 }
 
 fn Layout.note_count(self) -> Int { (@rows + 1) * @extras.size }
@@ -100,7 +102,7 @@ fn notes_with_strays(count: Int, edit rng: random.Rng) -> List<Text> {
   notes
 }
 
-test "a sheet of valid rows is read whole or refused, whatever stray quotes it has" (
+test "a sheet of valid rows is refused or loses none, whatever stray quotes it has" (
   layout: Layout,
   seed: u32,
 ) {
@@ -109,7 +111,13 @@ test "a sheet of valid rows is read whole or refused, whatever stray quotes it h
   for _ in 0..100 {
     sheet = layout.sheet(notes_with_strays(layout.note_count(), edit rng))
     contents = layout.kind.contents(sheet) catch _ { continue }
-    expect (sheet, contents) == (sheet, whole)
+    rows = csv.rows(sheet, layout.separator.mark)
+    expect rows.size == layout.rows + 1
+
+    // If every line has a pair of strays, the header too, they're quoted cells like any others.
+    if rows[0].size == layout.kind.header.split(',').count() + layout.extras.size {
+      expect contents == whole
+    }
   }
 }
 

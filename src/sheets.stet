@@ -6,12 +6,15 @@ import ./broadcasts { Broadcast }
 import ./contracts { Contract, MatchResult }
 import ./names
 import ./rate_card { Count, Look, Name, Percent, Position }
+import ./stray_quotes
 import ./timecode { Timecode }
 import ./tracks { Appearance }
 
 data AudienceRow { broadcast: Name, minute: Count, viewers: Count }
 
 AudienceRow is csv.Csv
+
+const audience_sample: List<Text> = ["TV", "0", "1"]
 
 data AppearanceRow {
   broadcast: Name,
@@ -26,10 +29,14 @@ data AppearanceRow {
 
 AppearanceRow is csv.Csv
 
+const appearance_sample: List<Text> = ["TV", "Sol", "shirt", "0", "1", "1", "center", "0"]
+
 // `audience` and `appearances` are the paths of the match's sheets, from the season sheet's folder.
 pub data SeasonRow { name: Name, match_result: MatchResult, audience: Name, appearances: Name }
 
 SeasonRow is csv.Csv { name as "match", match_result as "result" }
+
+const season_sample: List<Text> = ["Round 1", "win", "audience.csv", "appearances.csv"]
 
 pub type SheetError =
   | missing_column(name: Text)
@@ -81,7 +88,7 @@ data Figures { name: Text, viewers_by_minute: Map<Int, Count> = Map() }
 // Returns the broadcasts that the sheet names, with no appearances yet.
 pub fn read_audience(sheet: Str) -> List<Broadcast> {
   var by_name = Map<Text, Figures>()
-  each_row<AudienceRow, SheetError>(sheet, (line, row) => {
+  each_row<AudienceRow, SheetError>(sheet, audience_sample, (line, row) => {
     edit figures =
       by_name.get_or_insert(unicode.name_key(row.broadcast), Figures { name: row.broadcast })
     if figures.viewers_by_minute.has(row.minute) {
@@ -118,7 +125,7 @@ pub fn read_appearances(sheet: Str, sponsor: Str, take broadcasts: List<Broadcas
   sponsor_key = unicode.name_key(sponsor)
   sponsor_letters = names.letters_and_digits(sponsor)
   broadcast_keys = broadcasts.map(broadcast => unicode.name_key(broadcast.name))
-  each_row<AppearanceRow, SheetError>(sheet, (line, row) => {
+  each_row<AppearanceRow, SheetError>(sheet, appearance_sample, (line, row) => {
     if add_row(edit broadcasts, broadcast_keys, sponsor_key, line, row) { return }
 
     is_new = other_sponsors.add(row.sponsor)
@@ -198,7 +205,7 @@ fn add_row(
 // Returns the matches so far, in the order played.
 pub fn read_season(sheet: Str, contract: Contract) -> List<SeasonRow> {
   var rows = List<SeasonRow>(), name_keys = Set<Text>(), path_keys = Set<Text>()
-  each_row<SeasonRow, SheetError>(sheet, (line, row) => {
+  each_row<SeasonRow, SheetError>(sheet, season_sample, (line, row) => {
     if not name_keys.add(unicode.name_key(row.name)) {
       fail SheetError.repeated_match(line, row.name)
     }
@@ -223,8 +230,9 @@ fn path_key(path: Str) -> Text {
   root + path.split('/').filter(part => part != "" and part != ".").join("/")
 }
 
-// Passes on each row that isn't blank, with its line number.
-fn each_row<Row: csv.Csv + Owned, E>(written: Str, handle: fn(Int, Row) fails E) {
+// Passes on each row that isn't blank, with its line number. `sample` is any valid row, in the
+// order of Row's fields, in which to try a cell by itself.
+fn each_row<Row: csv.Csv + Owned, E>(written: Str, sample: [Text], handle: fn(Int, Row) fails E) {
   emptied = without_leading_blank_rows(written)
   sheet = if emptied is some(text) { text[..] } else { written }
   columns = csv.column_names<Row>()
@@ -239,16 +247,13 @@ fn each_row<Row: csv.Csv + Owned, E>(written: Str, handle: fn(Int, Row) fails E)
     if not has_column(reader.names, column) { fail SheetError.missing_column(column) }
   }
 
-  if hides_a_row<Row>(reader.names, reader.names, separator) {
-    fail SheetError.hidden_row(reader.line)
-  }
+  layout = stray_quotes.Layout.new(header.row, columns, separator)
+  if hides_a_row<Row>(header.row, layout, sample) { fail SheetError.hidden_row(header.line) }
 
   while reader.next() {
     if has_ditto_marks(reader.row, separator) { fail SheetError.hidden_row(reader.line) }
     if is_blank_row(reader.row) { continue }
-    if hides_a_row<Row>(reader.row, reader.names, separator) {
-      fail SheetError.hidden_row(reader.line)
-    }
+    if hides_a_row<Row>(reader.row, layout, sample) { fail SheetError.hidden_row(reader.line) }
 
     handle(reader.line, reader.decode<Row>(record_options(separator)))
   }
@@ -316,47 +321,36 @@ fn has_ditto_marks(cells: [Text], separator: csv.Separator) -> Bool {
   })
 }
 
-// Other stray quotes can't be told from a note's by where they stand. This takes the quotes around
-// a cell of several lines as plain text, and says whether they had joined a valid row to the header
-// or to another row.
 fn hides_a_row<Row: csv.Csv + Owned>(
   cells: [Text],
-  headings: [Text],
-  separator: csv.Separator,
+  layout: stray_quotes.Layout,
+  sample: [Text],
 ) -> Bool {
-  for at, cell in cells {
-    if not cell.has('\n') { continue }
-
-    lines = "\"{cell}\"".lines()
-    rows = List.filled_by(lines.size, number => {
-      before = if number == 0 { cells[..at] } else { [] }
-      after = if number == lines.size - 1 { cells[at + 1..] } else { [] }
-      before + lines[number].split(separator).map(part => "{part}") + after
-    })
-
-    starts_with_header = csv.column_names<Row>().all(column => has_column(rows[0], column))
-    valid_rows = rows.count(row => is_valid_row<Row>(row, headings, separator))
-    if valid_rows > (if starts_with_header { 0 } else { 1 }) { return true }
-  }
-
-  false
+  layout.hides_a_row(
+    cells,
+    (column, cell) => is_valid_cell<Row>(sample, column, cell, layout.separator),
+  )
 }
 
-fn is_valid_row<Row: csv.Csv + Owned>(
-  cells: [Text],
-  headings: [Text],
+// Says whether the sample row is still valid with this cell in the column.
+fn is_valid_cell<Row: csv.Csv + Owned>(
+  sample: [Text],
+  column: Str,
+  cell: Str,
   separator: csv.Separator,
 ) -> Bool {
-  if cells.size != headings.size { return false }
-
+  columns = csv.column_names<Row>()
   var writer = csv.Writer.for_programs(separator)
-  writer.write_row(headings)
-  writer.write_row(cells)
-  rows = csv.decode<Row>(writer.take_text(), separator, record_options(separator)) catch _ {
+  writer.write_row(columns)
+  for at, usual in sample {
+    writer.write_cell(if columns.get(at) == column { cell } else { usual })
+  }
+
+  _ = csv.decode<Row>(writer.take_text(), separator, record_options(separator)) catch _ {
     return false
   }
 
-  rows.size == 1
+  true
 }
 
 // The reader refuses any repeated heading but an empty one. That only matters for a column that's

@@ -153,3 +153,42 @@ test "a heading isn't taken for a hidden row unless the header is whole without 
   sheet = "note;broadcast;source;\" ;1;1\na\";minute;viewers\n;TV;;;0;5\n"
   expect read_audience(sheet) == [Broadcast { name: "TV", audience: [5], appearances: [] }]
 }
+
+test "stray quotes on one line don't help others to hide a row" {
+  sheet = "broadcast,minute,viewers,a,b,c\nTV,0,5,\"wide,55\",\"replay\nTV,1,6,,55\",\n"
+  expect read_audience(sheet) fails SheetError.hidden_row(2)
+}
+
+test "stray quotes don't join a header to the only row, in any two columns" {
+  expect read_audience(
+    "broadcast,minute,viewers,\"a,b\nTV,0,5,,55\"\n"
+  ) fails SheetError.hidden_row(1)
+}
+
+test "stray quotes can't join two valid rows through a malformed one" {
+  sheet = "broadcast,minute,viewers,a,b,c\nTV,0,5,\"wide,,\nTV,x,6,,55\",\"replay\nTV,2,7,,55\",\n"
+  expect read_audience(sheet) fails SheetError.hidden_row(2)
+}
+
+test "stray quotes that join a valid row only to a malformed one are taken for a note" {
+  hidden = each("TV,x,6,55\"", "TV,1,55\"", "TV,1,6,,55\"")
+  expect read_audience("broadcast,minute,viewers,notes\nTV,0,5,\"wide\n{hidden}\n")
+    == [Broadcast { name: "TV", audience: [5], appearances: [] }]
+}
+
+test "quotes that open and close on every line are taken for quoted cells" {
+  sheet = ",broadcast,\",a,\",minute,viewers\n\"wide,TV,\",\",55\",,0,5\n"
+  expect read_audience(sheet) == [Broadcast { name: ",55", audience: [5], appearances: [] }]
+}
+
+test "two rows only count as joined if they fit the header in the same way" {
+  sheet = "broadcast,minute,viewers,\"notes, if any\"\nTV,0,5,\"peaks\nSP,1,2,high,low\"\n"
+  expect read_audience(sheet) == [Broadcast { name: "TV", audience: [5], appearances: [] }]
+}
+
+test "a row with hundreds of real notes is read" {
+  header = "broadcast,minute,viewers" + ",\"a,b\"".repeat(200)
+  row = "TV,0,5" + ",\"a,b\nc\"".repeat(200)
+  expect read_audience("{header}\n{row}")
+    == [Broadcast { name: "TV", audience: [5], appearances: [] }]
+}
