@@ -1,43 +1,9 @@
 // These tests run the real main with --by-broadcast, on the files in example/.
 import sponsor_invoice
 import server/scenarios { CommandResult, run_command, write_file }
-import ./main
-
-const rates: Str = embed "../../example/rates.json"
-const contract: Str = embed "../../example/contract.json"
-const audience: Str = embed "../../example/audience.csv"
-const appearances: Str = embed "../../example/appearances.csv"
-const season_contract: Str = embed "../../example/season-contract.json"
-const season_sheet: Str = embed "../../example/season.csv"
-const second_appearances: Str = embed "../../example/appearances-2.csv"
-
-const lone =
-  "--rates rates --contract contract --audience audience.csv --appearances appearances.csv"
-
-const season = "--rates rates --contract season-contract --season season.csv"
-const left_out = "sponsor-invoice: left out the rows for \"Banco Ipê\"\n"
-
-fn with_example(scene: fn()) {
-  files = [
-    ("rates", rates),
-    ("contract", contract),
-    ("audience.csv", audience),
-    ("appearances.csv", appearances),
-    ("season-contract", season_contract),
-    ("season.csv", season_sheet),
-    ("appearances-2.csv", second_appearances),
-  ]
-  scenarios.run(main.main, autostart: false, files: files.map(x => (x.0, x.1.bytes)), scene)
-}
-
-// Returns the invoice's rows below its column headings, with single spaces between their words and
-// a dash for an indent.
-fn printed(options: Str) -> List<Text> {
-  outcome = run_command("{options} --by-broadcast")
-  expect outcome.exit_code == 0
-  outcome.stdout.lines()[3..].filter(line => not line.is_empty()).map(line => {
-    "{if line.starts_with("  ") { "- " } else { "" }}{line.words().list().join(" ")}"
-  })
+import ../example { appearances, audience, contract, rates }
+import ./helpers {
+  add_row, left_out, loss, printed, refusal, replace_in, season, win, with_example,
 }
 
 const win_as_text = """
@@ -77,10 +43,10 @@ const win_as_json = [
 
 test "the example's invoice by broadcast, as text and as JSON" with scenarios {
   with_example(() => {
-    expect run_command("{lone} --result win --by-broadcast")
-      == CommandResult { stdout: win_as_text, stderr: left_out }
-    expect run_command("{lone} --result win --by-broadcast --json")
-      == CommandResult { stdout: win_as_json, stderr: left_out }
+    expect run_command("{win} --by-broadcast")
+      == CommandResult { stdout: win_as_text, stderr: left_out() }
+    expect run_command("{win} --by-broadcast --json")
+      == CommandResult { stdout: win_as_json, stderr: left_out() }
   })
 }
 
@@ -106,13 +72,14 @@ test "the rows follow the audience sheet's order and first spelling" with scenar
   )
   with_example(() => {
     write_file("audience.csv", "broadcast,minute,viewers\nSTREAM,0,500000\nPay TV,0,900000\n{tv}")
-    expect printed("{lone} --result win") == [
+    expect printed("{win} --by-broadcast")[3..] == [
       "shirt front 30 s 0 s 0 s 30 s R$ 5.950,00",
       "- STREAM 10 s R$ 750,00",
       "- TV 20 s R$ 5.200,00",
       "sleeve 2 s 2 s 0 s 0 s R$ 0,00",
       "LED board 33 s 0 s 5 s 28 s R$ 3.960,00",
       "- TV 28 s R$ 3.960,00",
+      "",
       "Exposure R$ 9.910,00",
       "- STREAM 10 s R$ 750,00",
       "- Pay TV 0 s R$ 0,00",
@@ -126,11 +93,12 @@ test "the rows follow the audience sheet's order and first spelling" with scenar
 
 test "a row leaves out the seconds that were outranked" with scenarios {
   with_example(() => {
-    write_file("appearances.csv", appearances + "Stream,Café Aurora,LED board,0:15,0:30,2.5,edge,1")
-    expect printed("{lone} --result loss")[4..] == [
+    add_row("appearances.csv", "Stream,Café Aurora,LED board,0:15,0:30,2.5,edge,1")
+    expect printed("{loss} --by-broadcast")[7..] == [
       "LED board 48 s 0 s 10 s 38 s R$ 4.140,00",
       "- TV 28 s R$ 3.960,00",
       "- Stream 10 s R$ 180,00",
+      "",
       "Exposure R$ 10.090,00",
       "- TV 48 s R$ 9.160,00",
       "- Stream 20 s R$ 930,00",
@@ -142,9 +110,9 @@ test "a row leaves out the seconds that were outranked" with scenarios {
 
 test "a broadcast with no viewers still has a row for its billed seconds" with scenarios {
   with_example(() => {
-    write_file("audience.csv", audience.replace("Stream,0,500000", "Stream,0,0"))
-    rows = printed("{lone} --result loss")
-    expect rows[..3] == [
+    replace_in("audience.csv", "Stream,0,500000", "Stream,0,0")
+    rows = printed("{loss} --by-broadcast")
+    expect rows[3..6] == [
       "shirt front 30 s 0 s 0 s 30 s R$ 5.200,00",
       "- TV 20 s R$ 5.200,00",
       "- Stream 10 s R$ 0,00",
@@ -155,12 +123,13 @@ test "a broadcast with no viewers still has a row for its billed seconds" with s
 
 test "a season's match has its rows, and the season's cut isn't divided" with scenarios {
   with_example(() => {
-    expect printed("{season} --match 'Round 2'") == [
+    expect printed("{season} --match 'Round 2' --by-broadcast")[3..] == [
       "shirt front 25 s 0 s 0 s 25 s R$ 7.500,00",
       "- TV 25 s R$ 7.500,00",
       "sleeve 10 s 0 s 0 s 10 s R$ 960,00",
       "- TV 10 s R$ 960,00",
       "LED board 0 s 0 s 0 s 0 s R$ 0,00",
+      "",
       "Exposure R$ 8.460,00",
       "- TV 35 s R$ 8.460,00",
       "- Stream 0 s R$ 0,00",
@@ -177,9 +146,7 @@ test "a season's match has its rows, and the season's cut isn't divided" with sc
 
 test "--by-broadcast is wrong for a whole season" with scenarios {
   with_example(() => {
-    expect run_command("{season} --by-broadcast {each("", "--json")}") == CommandResult {
-      exit_code: 2,
-      stderr: "sponsor-invoice: with --season, --by-broadcast needs --match (see --help)\n",
-    }
+    expect run_command("{season} --by-broadcast {each("", "--json")}")
+      == refusal(2, "with --season, --by-broadcast needs --match (see --help)")
   })
 }
