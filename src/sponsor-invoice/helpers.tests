@@ -51,6 +51,10 @@ pub fn add_columns(file: Str, headings: Str, first_line: Int, cells: [Text]) {
   write_file(file, sheet)
 }
 
+pub fn add_season_terms(agreed: Str) {
+  replace_in("contract.json", `"bonuses"`, "\"season\": {agreed}, \"bonuses\"")
+}
+
 pub fn refusal(exit_code: Int, message: Str) -> CommandResult {
   CommandResult { exit_code, stderr: "sponsor-invoice: {message}\n" }
 }
@@ -76,3 +80,15 @@ pub fn expect_fee(fee: Str, stderr: Str = left_out()) {
   expect outcome.exit_code == 0 and outcome.stdout.ends_with(" {fee}\n")
   expect outcome.stderr == stderr
 }
+
+// Bills a win, and expects each label's row of the invoice to end with its amount.
+pub fn expect_rows(rows: [(Str, Str)]) {
+  outcome = run_command(win)
+  expect outcome.exit_code == 0
+  for (label, amount) in rows {
+    expect outcome.stdout.lines().any(row => row.starts_with(label) and row.ends_with(" {amount}"))
+  }
+}
+
+// Bills a win, and expects it to be refused for a mistake in the data.
+pub fn expect_refusal(message: Str) { expect run_command(win) == refusal(1, message) }

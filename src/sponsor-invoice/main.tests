@@ -1,26 +1,9 @@
-// These tests run the real main on a simulated machine, which has the files in example/.
-import server/scenarios { CommandResult, read_file, run_command, start_command, write_file }
-
-const rates: Str = embed "../../example/rates.json"
-const contract: Str = embed "../../example/contract.json"
-const audience: Str = embed "../../example/audience.csv"
-const appearances: Str = embed "../../example/appearances.csv"
-
-const inputs = "--rates rates --contract contract --audience audience --appearances appearances"
-const left_out = "sponsor-invoice: left out the rows for \"Banco Ipê\"\n"
-
-fn with_example(scene: fn()) {
-  files = [
-    ("rates", rates),
-    ("contract", contract),
-    ("audience", audience),
-    ("appearances", appearances),
-  ]
-  scenarios.run(main, autostart: false, files: files.map(x => (x.0, x.1.bytes)), scene)
-}
-
-fn replace_in(file: Str, before: Str, after: Str) {
-  write_file(file, (read_file(file) else panic("the example has this file")).replace(before, after))
+// Runs the command on the example's lone match.
+import server/scenarios { CommandResult, run_command, start_command, write_file }
+import ../example { appearances, audience, contract, rates }
+import ./helpers {
+  add_columns, add_row, add_season_terms, expect_refusal, expect_rows, left_out, lone, loss,
+  refusal, replace_in, replace_on_lines, win, with_example,
 }
 
 // The amounts were worked out by hand. The shirt earns 3,000 + 1,000 + 1,200 on TV and 750 on the
@@ -41,8 +24,7 @@ test "the example's invoice" with scenarios {
 
     """
   with_example(() => {
-    expect run_command("{inputs} --result win")
-      == CommandResult { stdout: expected, stderr: left_out }
+    expect run_command(win) == CommandResult { stdout: expected, stderr: left_out() }
   })
 }
 
@@ -58,31 +40,41 @@ test "the example's invoice in JSON" with scenarios {
     `"exposure":9910.00,"match_result":"draw","bonus":1000.00,"adjustment":0.00,"fee":10910.00}`,
   ].join("")
   with_example(() => {
-    expect run_command("{inputs} --result draw --json")
-      == CommandResult { stdout: "{expected}\n", stderr: left_out }
+    expect run_command("{lone} --result draw --json")
+      == CommandResult { stdout: "{expected}\n", stderr: left_out() }
   })
 }
 
 test "a mistake in a file is reported, and no invoice is printed" with scenarios {
   (file, before, after, message) = each(
-    ("contract", `"cap"`, `"cpa"`, "contract: line 4: cpa isn't allowed here. Did you mean cap?"),
-    ("contract", "5000.00", "50000.00", "contract: the floor is above the cap"),
     (
-      "rates",
+      "contract.json",
+      `"cap"`,
+      `"cpa"`,
+      "contract.json: line 4: cpa isn't allowed here. Did you mean cap?",
+    ),
+    ("contract.json", "5000.00", "50000.00", "contract.json: the floor is above the cap"),
+    (
+      "rates.json",
       "100.00",
       "100.001",
-      `rates: "placements[0].rate": must have at most 2 digits after the point`,
+      `rates.json: "placements[0].rate": must have at most 2 digits after the point`,
     ),
-    ("audience", "TV,1,", "TV,3,", "audience: TV has no audience for minute 1"),
-    ("appearances", "1:32", "1:29", "appearances: line 6: the end has to be after the start"),
+    ("audience.csv", "TV,1,", "TV,3,", "audience.csv: TV has no audience for minute 1"),
     (
-      "appearances",
+      "appearances.csv",
+      "1:32",
+      "1:29",
+      "appearances.csv: line 6: the end has to be after the start",
+    ),
+    (
+      "appearances.csv",
       "sleeve",
       "socks",
       "socks on TV from 0:01:30 to 0:01:32: the rate card has no such placement",
     ),
     (
-      "appearances",
+      "appearances.csv",
       "2:20",
       "3:01",
       "LED board on TV from 0:02:04 to 0:03:01: the audience figures end before this does",
@@ -90,42 +82,29 @@ test "a mistake in a file is reported, and no invoice is printed" with scenarios
   )
   with_example(() => {
     replace_in(file, before, after)
-    expect run_command("{inputs} --result win")
-      == CommandResult { exit_code: 1, stderr: "sponsor-invoice: {message}\n" }
+    expect_refusal(message)
   })
 }
 
 test "an amount with a thousands dot is refused, with its file and field" with scenarios {
   (file, before, after, field) = each(
-    ("contract", "3000.00", "3.000", "bonuses.win"),
-    ("contract", "3000.00", "3.250", "bonuses.win"),
-    ("contract", "3000.00", `"3.000"`, "bonuses.win"),
-    ("contract", "5000.00", "5.000", "floor"),
-    ("contract", "\"floor\": 5000.00,\n  \"cap\": 12000.00", `"cap": 12.000`, "cap"),
-    ("contract", "1000.00", "1.000", "bonuses.draw"),
-    ("rates", "100.00", "1.500", "placements[0].rate"),
+    ("contract.json", "3000.00", "3.000", "bonuses.win"),
+    ("contract.json", "3000.00", "3.250", "bonuses.win"),
+    ("contract.json", "3000.00", `"3.000"`, "bonuses.win"),
+    ("contract.json", "5000.00", "5.000", "floor"),
+    ("contract.json", "\"floor\": 5000.00,\n  \"cap\": 12000.00", `"cap": 12.000`, "cap"),
+    ("contract.json", "1000.00", "1.000", "bonuses.draw"),
+    ("rates.json", "100.00", "1.500", "placements[0].rate"),
   )
   with_example(() => {
     replace_in(file, before, after)
-    expect run_command("{inputs} --result win") == CommandResult {
-      exit_code: 1,
-      stderr: "sponsor-invoice: {file}: \"{field}\": must have at most 2 digits after the point\n",
-    }
+    expect_refusal("{file}: \"{field}\": must have at most 2 digits after the point")
   })
-}
-
-// Bills a win, and expects each label's row of the invoice to end with its amount.
-fn expect_rows(rows: [(Str, Str)]) {
-  outcome = run_command("{inputs} --result win")
-  expect outcome.exit_code == 0
-  for (label, amount) in rows {
-    expect outcome.stdout.lines().any(row => row.starts_with(label) and row.ends_with(" {amount}"))
-  }
 }
 
 test "a rate in the thousands is billed if it has no separator" with scenarios {
   with_example(() => {
-    replace_in("rates", "100.00", "1500")
+    replace_in("rates.json", "100.00", "1500")
     expect_rows([
       ("shirt front", "R$ 89.250,00"),
       ("Exposure", "R$ 93.210,00"),
@@ -137,16 +116,16 @@ test "a rate in the thousands is billed if it has no separator" with scenarios {
 
 test "an amount can have one decimal place, and a weight three" with scenarios {
   with_example(() => {
-    replace_in("contract", "3000.00", "1000.5")
-    replace_in("rates", "0.75", "0.750")
-    replace_in("rates", "[1,", "[1.000,")
+    replace_in("contract.json", "3000.00", "1000.5")
+    replace_in("rates.json", "0.75", "0.750")
+    replace_in("rates.json", "[1,", "[1.000,")
     expect_rows([("Exposure", "R$ 9.910,00"), ("Bonus", "R$ 1.000,50"), ("Fee", "R$ 10.910,50")])
   })
 }
 
 test "a name can have a thousands dot" with scenarios {
   with_example(() => {
-    replace_in("contract", "Café Aurora", "Rádio 1.000")
+    replace_in("contract.json", "Café Aurora", "Rádio 1.000")
     expect_rows([
       ("Bonus", "R$ 3.000,00"),
       ("Raised to the floor", "R$ 2.000,00"),
@@ -157,8 +136,8 @@ test "a name can have a thousands dot" with scenarios {
 
 test "a sponsor with no appearances is billed the floor, with a warning" with scenarios {
   with_example(() => {
-    replace_in("contract", "Aurora", "Auroa")
-    outcome = run_command("{inputs} --result loss")
+    replace_in("contract.json", "Aurora", "Auroa")
+    outcome = run_command(loss)
     expect outcome.exit_code == 0 and outcome.stdout.ends_with(" R$ 5.000,00\n")
     expect outcome.stderr == """
       sponsor-invoice: left out the rows for "Café Aurora"
@@ -171,39 +150,24 @@ test "a sponsor with no appearances is billed the floor, with a warning" with sc
 
 test "a missing file or a wrong option exits with 2" with scenarios {
   with_example(() => {
-    expect run_command("{inputs}.csv --result win") == CommandResult {
-      exit_code: 2,
-      stderr: "sponsor-invoice: appearances.csv: no such file or folder\n",
-    }
+    expect run_command(win.replace("appearances.csv", "missing.csv"))
+      == refusal(2, "missing.csv: no such file or folder")
 
-    expect run_command(inputs).exit_code == 2
-    expect run_command("{inputs} --result won").exit_code == 2
+    expect run_command(lone).exit_code == 2
+    expect run_command("{lone} --result won").exit_code == 2
   })
 }
 
 test "an invoice that can't be written exits with 3" with scenarios {
   with_example(() => {
-    process = start_command("{inputs} --result win")
+    process = start_command(win)
     process.close_output()
     expect process.wait_for_exit(1m) == 3
   })
 }
 
-// Changes one line of the appearances. The header is line 1.
-fn replace_on_line(number: Int, before: Str, after: Str) {
-  sheet = read_file("appearances") else panic("the example has this file")
-  var lines = sheet.lines().map(line => "{line}\n")
-  lines[number - 1] = lines[number - 1].replace(before, after)
-  write_file("appearances", lines.join(""))
-}
-
-fn expect_refusal(message: Str) {
-  expect run_command("{inputs} --result win")
-    == CommandResult { exit_code: 1, stderr: "sponsor-invoice: {message}\n" }
-}
-
 fn near_miss(line: Int, in_sheet: Str, in_contract: Str = "Café Aurora") -> Text {
-  "appearances: line {line}: the sponsor \"{in_sheet}\" nearly matches the contract's \"{in_contract}\""
+  "appearances.csv: line {line}: the sponsor \"{in_sheet}\" nearly matches the contract's \"{in_contract}\""
 }
 
 test "a near miss of the sponsor's name is refused, with both spellings" with scenarios {
@@ -217,14 +181,14 @@ test "a near miss of the sponsor's name is refused, with both spellings" with sc
     ("Café Aurora\u{200b}", "Café Aurora<U+200B>"),
   )
   with_example(() => {
-    replace_on_line(2, "Café Aurora", typed)
+    replace_on_lines("appearances.csv", [2], "Café Aurora", typed)
     expect_refusal(near_miss(2, shown))
   })
 }
 
 test "the first near miss is named, even if it's only a glimpse" with scenarios {
   with_example(() => {
-    for line in [6, 9] { replace_on_line(line, "Café", "Cafe") }
+    replace_on_lines("appearances.csv", [6, 9], "Café", "Cafe")
     expect_refusal(near_miss(6, "Cafe Aurora"))
   })
 }
@@ -232,7 +196,7 @@ test "the first near miss is named, even if it's only a glimpse" with scenarios 
 test "a near miss is refused if the slip is in the contract" with scenarios {
   (typed, shown) = each(("Cafe Aurora", "Cafe Aurora"), ("Café\u{a0}Aurora", "Café<U+00A0>Aurora"))
   with_example(() => {
-    replace_in("contract", "Café Aurora", typed)
+    replace_in("contract.json", "Café Aurora", typed)
     expect_refusal(near_miss(2, "Café Aurora", shown))
   })
 }
@@ -249,33 +213,31 @@ test "a caller of the library is refused a near miss too" {
 test "the sponsor's name matches in capitals, or with a combining accent" with scenarios {
   typed = each("CAFÉ AURORA", "Cafe\u{301} Aurora")
   with_example(() => {
-    replace_on_line(2, "Café Aurora", typed)
+    replace_on_lines("appearances.csv", [2], "Café Aurora", typed)
     expect_rows([("Exposure", "R$ 9.910,00"), ("Fee", "R$ 12.000,00")])
   })
 }
 
 test "other sponsors' names aren't compared with each other" with scenarios {
   with_example(() => {
-    write_file("appearances", appearances + "TV,Banco Ipe,LED board,1:10,1:20,2,center,0\n")
+    add_row("appearances.csv", "TV,Banco Ipe,LED board,1:10,1:20,2,center,0")
     expect_rows([("Exposure", "R$ 9.910,00"), ("Fee", "R$ 12.000,00")])
-    expect run_command("{inputs} --result win").stderr
-      == left_out + "sponsor-invoice: left out the rows for \"Banco Ipe\"\n"
+    expect run_command(win).stderr == left_out([`"Banco Ipê"`, `"Banco Ipe"`])
   })
 }
 
 test "a name with other letters or digits is left out, and named" with scenarios {
   typed = each("Café Aurora 2", "Café Aurroa")
   with_example(() => {
-    replace_on_line(2, "Café Aurora", typed)
+    replace_on_lines("appearances.csv", [2], "Café Aurora", typed)
     expect_rows([("Exposure", "R$ 7.270,00"), ("Fee", "R$ 10.270,00")])
-    expect run_command("{inputs} --result win").stderr
-      == "sponsor-invoice: left out the rows for \"{typed}\"\n{left_out}"
+    expect run_command(win).stderr == left_out(["\"{typed}\"", `"Banco Ipê"`])
   })
 }
 
 fn rename_sponsor(name: Str, on_line_2: Str) {
-  replace_on_line(2, "Café Aurora", on_line_2)
-  for file in ["contract", "appearances"] { replace_in(file, "Café Aurora", name) }
+  replace_on_lines("appearances.csv", [2], "Café Aurora", on_line_2)
+  for file in ["contract.json", "appearances.csv"] { replace_in(file, "Café Aurora", name) }
 }
 
 test "a degree sign for an ordinal sign is a near miss" with scenarios {
@@ -289,20 +251,8 @@ test "a letter for an ordinal sign is left out, and named" with scenarios {
   with_example(() => {
     rename_sponsor("1º Banco", on_line_2: "1o Banco")
     expect_rows([("Fee", "R$ 10.270,00")])
-    expect run_command("{inputs} --result win").stderr
-      == "sponsor-invoice: left out the rows for \"1o Banco\"\n{left_out}"
+    expect run_command(win).stderr == left_out([`"1o Banco"`, `"Banco Ipê"`])
   })
-}
-
-// Adds a last column to the appearances, which is empty but for these lines.
-fn add_notes(numbers: [Int], note: Str) {
-  var sheet = ""
-  for at, line in appearances.lines() {
-    cell = if at == 0 { "notes" } else if numbers.has(at + 1) { note } else { "" }
-    sheet += "{line},{cell}\n"
-  }
-
-  write_file("appearances", sheet)
 }
 
 const hidden_row = "a quote opens here, and takes a later row into its cell"
@@ -310,9 +260,9 @@ const hidden_row = "a quote opens here, and takes a later row into its cell"
 test "two ditto marks don't hide an appearance that has a typo" with scenarios {
   typo = each("centre,0", "center,")
   with_example(() => {
-    add_notes([4, 5], "\"")
-    replace_on_line(5, "center,0", typo)
-    expect_refusal("appearances: line 4: {hidden_row}")
+    add_columns("appearances.csv", "notes", 4, [`"`, `"`])
+    replace_on_lines("appearances.csv", [5], "center,0", typo)
+    expect_refusal("appearances.csv: line 4: {hidden_row}")
   })
 }
 
@@ -326,31 +276,29 @@ test "two ditto marks don't hide a minute that has a typo" with scenarios {
     Stream,0,,500000
     """
   with_example(() => {
-    write_file("audience", sheet)
-    expect_refusal("audience: line 4: {hidden_row}")
+    write_file("audience.csv", sheet)
+    expect_refusal("audience.csv: line 4: {hidden_row}")
   })
 }
 
 test "a note of two lines isn't taken for ditto marks" with scenarios {
   with_example(() => {
-    add_notes([4], "\"replay, slow motion\nchecked twice, by two people\"")
+    add_columns("appearances.csv", "notes", 4, [
+      "\"replay, slow motion\nchecked twice, by two people\"",
+    ])
     expect_rows([("Exposure", "R$ 9.910,00"), ("Fee", "R$ 12.000,00")])
   })
 }
 
 test "empty rows above the header are skipped, and count in line numbers" with scenarios {
   with_example(() => {
-    write_file("appearances", ",,,,,,,\n{appearances}")
-    write_file("audience", ";;\n;;\n{audience.replace(",", ";")}")
+    write_file("appearances.csv", ",,,,,,,\n{appearances}")
+    write_file("audience.csv", ";;\n;;\n{audience.replace(",", ";")}")
     expect_rows([("Exposure", "R$ 9.910,00"), ("Fee", "R$ 12.000,00")])
 
-    replace_on_line(3, "Café", "Cafe")
+    replace_on_lines("appearances.csv", [3], "Café", "Cafe")
     expect_refusal(near_miss(3, "Cafe Aurora"))
   })
-}
-
-fn add_season_terms(terms: Str) {
-  replace_in("contract", `"bonuses"`, "\"season\": {terms}, \"bonuses\"")
 }
 
 test "wrong season terms are refused, saying why" with scenarios {
@@ -369,7 +317,7 @@ test "wrong season terms are refused, saying why" with scenarios {
   )
   with_example(() => {
     add_season_terms(terms)
-    expect_refusal("contract: {message}")
+    expect_refusal("contract.json: {message}")
   })
 }
 
@@ -395,11 +343,9 @@ test "a caller of the library is refused a lone match under season terms too" {
 }
 
 test "a lone match needs its audience, its appearances and its result" with scenarios {
-  option = each("--audience audience", "--appearances appearances", "--result win")
+  option = each("--audience audience.csv", "--appearances appearances.csv", "--result win")
   with_example(() => {
-    expect run_command("{inputs} --result win".replace(option, "")) == CommandResult {
-      exit_code: 2,
-      stderr: "sponsor-invoice: {option.cut(' ').0} is needed (see --help)\n",
-    }
+    expect run_command(win.replace(option, ""))
+      == refusal(2, "{option.cut(' ').0} is needed (see --help)")
   })
 }

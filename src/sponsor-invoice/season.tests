@@ -3,12 +3,8 @@
 import json
 import sponsor_invoice { Brl, Statement }
 import server/scenarios { CommandResult, read_file, remove_file, run_command, write_file }
-import ./main
-
-const rates: Str = embed "../../example/rates.json"
-const contract: Str = embed "../../example/contract.json"
-const audience: Str = embed "../../example/audience.csv"
-const appearances: Str = embed "../../example/appearances.csv"
+import ../example { appearances, audience }
+import ./helpers { add_season_terms, printed, refusal, replace_in, terms, with_example }
 
 const header = "match,result,audience,appearances\n"
 
@@ -19,30 +15,15 @@ const three_rounds = header + """
 
   """
 
-const inputs = "--rates rates --contract contract --season club/season.csv"
+const inputs = terms + " --season club/season.csv"
 const left_out = "sponsor-invoice: left out the rows for \"Banco Ipê\", first in \"Round 1\"\n"
 
-fn with_season(terms: Str?, scene: fn()) {
-  files = [
-    ("rates", rates),
-    ("contract", contract),
-    ("club/season.csv", three_rounds),
-    ("club/audience.csv", audience),
-    ("club/1.csv", appearances),
-    ("club/2.csv", appearances),
-    ("club/3.csv", appearances),
-  ]
-  scenarios.run(main.main, autostart: false, files: files.map(x => (x.0, x.1.bytes)), () => {
-    if terms is some(agreed) {
-      replace_in("contract", `"bonuses"`, "\"season\": {agreed}, \"bonuses\"")
-    }
-
-    scene()
-  })
-}
-
-fn replace_in(file: Str, before: Str, after: Str) {
-  write_file(file, (read_file(file) else panic("the season has this file")).replace(before, after))
+// Writes the sheets for three rounds, and adds any season terms to the lone match's contract.
+fn start_season(agreed: Str? = none) {
+  write_file("club/season.csv", three_rounds)
+  write_file("club/audience.csv", audience)
+  for round in 1..=3 { write_file("club/{round}.csv", appearances) }
+  if agreed is some(written) { add_season_terms(written) }
 }
 
 fn add_round_4(match_result: Str, sheet: Str) {
@@ -55,17 +36,6 @@ fn statement() -> Statement {
 }
 
 fn fees() -> List<Brl> { statement().matches.map(billed => billed.invoice.fee) }
-
-// Returns the lines that the command prints, with single spaces between their words.
-fn printed(options: Str = "") -> List<Text> {
-  outcome = run_command("{inputs} {options}")
-  expect outcome.exit_code == 0
-  outcome.stdout.lines().map(line => line.words().list().join(" "))
-}
-
-fn refusal(exit_code: Int, message: Str) -> CommandResult {
-  CommandResult { exit_code, stderr: "sponsor-invoice: {message}\n" }
-}
 
 test "a statement with no season terms" with scenarios {
   expected = """
@@ -84,43 +54,50 @@ test "a statement with no season terms" with scenarios {
     Total  R$ 32.820,00
 
     """
-  with_season(none, () => {
+  with_example(() => {
+    start_season()
     expect run_command(inputs) == CommandResult { stdout: expected, stderr: left_out }
 
     write_file("club/season.csv", header)
-    expect printed().last() == "Total R$ 0,00"
+    expect printed(inputs).last() == "Total R$ 0,00"
   })
 }
 
 test "the season cap cuts the later matches" with scenarios {
-  with_season(`{"matches": 4, "cap": 30000}`, () => {
+  with_example(() => {
+    start_season(`{"matches": 4, "cap": 30000}`)
     expect statement().matches.map(billed => billed.invoice.season_cut) == [0, -2910, -4910]
     expect fees() == [12_000, 8000, 5000]
-    expect printed().last_items(4)
+    expect printed(inputs).last_items(4)
       == ["Total R$ 25.000,00", "", "Matches played 3 of 4", "Left under the cap R$ 5.000,00"]
 
     add_round_4("win", appearances)
-    expect printed()
+    expect printed(inputs)
       .has("Round 4 win R$ 9.910,00 R$ 3.000,00 -R$ 910,00 -R$ 7.000,00 R$ 5.000,00 R$ 30.000,00")
-    expect printed().last_items(4)
+    expect printed(inputs).last_items(4)
       == ["Total R$ 30.000,00", "", "Matches played 4 of 4", "Left under the cap R$ 0,00"]
   })
 }
 
 test "with no match floor, the season cap can cut a fee to nothing" with scenarios {
-  with_season(`{"matches": 3, "cap": 20000.01}`, () => {
-    replace_in("contract", `"floor": 5000.00,`, "")
+  with_example(() => {
+    start_season(`{"matches": 3, "cap": 20000.01}`)
+    replace_in("contract.json", `"floor": 5000.00,`, "")
     expect fees() == [12_000, 8000.01, 0]
   })
 }
 
 test "a season cap with room for just the floors makes each fee the floor" with scenarios {
-  with_season(`{"matches": 4, "cap": 20000}`, () => { expect fees() == [5000, 5000, 5000] })
+  with_example(() => {
+    start_season(`{"matches": 4, "cap": 20000}`)
+    expect fees() == [5000, 5000, 5000]
+  })
 }
 
 test "a shortfall is due once all the matches are listed" with scenarios {
-  with_season(`{"matches": 4, "floor": 50000}`, () => {
-    expect printed().last_items(5)
+  with_example(() => {
+    start_season(`{"matches": 4, "floor": 50000}`)
+    expect printed(inputs).last_items(5)
       == ["", "Total R$ 32.820,00", "", "Matches played 3 of 4", "Still to earn R$ 17.180,00"]
 
     add_round_4("loss", appearances.lines()[0])
@@ -128,22 +105,24 @@ test "a shortfall is due once all the matches are listed" with scenarios {
       == left_out
         + "sponsor-invoice: warning: no appearance is for \"Café Aurora\" in \"Round 4\"\n"
     expect fees() == [12_000, 10_910, 9910, 5000]
-    expect printed().last_items(4)
+    expect printed(inputs).last_items(4)
       == ["Shortfall R$ 12.180,00", "Total R$ 50.000,00", "", "Matches played 4 of 4"]
 
-    replace_in("contract", "50000", "37820")
-    expect printed().last_items(4) == ["", "Total R$ 37.820,00", "", "Matches played 4 of 4"]
+    replace_in("contract.json", "50000", "37820")
+    expect printed(inputs).last_items(4) == ["", "Total R$ 37.820,00", "", "Matches played 4 of 4"]
   })
 }
 
 test "a season floor that the matches can never reach is accepted" with scenarios {
-  with_season(`{"matches": 3, "floor": 40000}`, () => {
+  with_example(() => {
+    start_season(`{"matches": 3, "floor": 40000}`)
     expect statement().shortfall == 7180 and statement().total == 40_000
   })
 }
 
 test "each left-out sponsor is named once, with the first match that has it" with scenarios {
-  with_season(none, () => {
+  with_example(() => {
+    start_season()
     replace_in("club/2.csv", "Banco Ipê", "Rádio Sul")
     replace_in("club/3.csv", "Banco Ipê", "BANCO IPÊ")
     expect run_command(inputs).stderr
@@ -153,7 +132,8 @@ test "each left-out sponsor is named once, with the first match that has it" wit
 
 test "a path can lead below or above the sheet's folder" with scenarios {
   (written, file) = each(("away/3.csv", "club/away/3.csv"), ("../logs/3.csv", "logs/3.csv"))
-  with_season(none, () => {
+  with_example(() => {
+    start_season()
     remove_file("club/3.csv")
     write_file(file, appearances)
     replace_in("club/season.csv", "3.csv", written)
@@ -177,13 +157,14 @@ test "a mistake in the season sheet is refused, with its line" with scenarios {
       "result: must be one of the allowed values (win, draw, loss), on line 4",
     ),
     (
-      "contract",
+      "contract.json",
       `"matches": 4`,
       `"matches": 2`,
       "line 4: the contract's season has only 2 matches",
     ),
   )
-  with_season(`{"matches": 4}`, () => {
+  with_example(() => {
+    start_season(`{"matches": 4}`)
     replace_in(file, before, after)
     expect run_command(inputs) == refusal(1, "club/season.csv: {message}")
   })
@@ -198,7 +179,8 @@ test "a mistake in any match stops everything, and names the match" with scenari
     ),
     ("sleeve", "socks", "socks on TV from 0:01:30 to 0:01:32: the rate card has no such placement"),
   )
-  with_season(none, () => {
+  with_example(() => {
+    start_season()
     replace_in("club/3.csv", before, after)
     expect run_command("{inputs} {each("", "--match 'Round 1'")}")
       == refusal(1, "Round 3: {message}")
@@ -210,9 +192,10 @@ test "a file that can't be read exits with 2, and names any match that needs it"
     ("club/3.csv", "Round 3: "),
     ("club/audience.csv", "Round 1: "),
     ("club/season.csv", ""),
-    ("contract", ""),
+    ("contract.json", ""),
   )
-  with_season(none, () => {
+  with_example(() => {
+    start_season()
     write_file(file, [0xff])
     expect run_command(inputs) == refusal(2, "{named}{file}: it isn't UTF-8 text")
 
@@ -222,7 +205,8 @@ test "a file that can't be read exits with 2, and names any match that needs it"
 }
 
 test "a path that no file can have exits with 2" with scenarios {
-  with_season(none, () => {
+  with_example(() => {
+    start_season()
     replace_in("club/season.csv", "3.csv", "3\u{0}.csv")
     expect run_command(inputs) == refusal(2, `Round 3: club/3\x00.csv: not a file's name`)
   })
@@ -230,7 +214,8 @@ test "a path that no file can have exits with 2" with scenarios {
 
 test "a lone match's option is wrong beside --season" with scenarios {
   option = each("--audience club/audience.csv", "--appearances club/1.csv", "--result win")
-  with_season(none, () => {
+  with_example(() => {
+    start_season()
     expect run_command("{inputs} {option}") == refusal(
       2,
       "--season can't be given with --audience, --appearances or --result (see --help)",
@@ -253,7 +238,8 @@ test "--match prints one invoice, which later matches don't change" with scenari
     Fee                                                             R$ 8.000,00
 
     """
-  with_season(`{"matches": 4, "cap": 30000}`, () => {
+  with_example(() => {
+    start_season(`{"matches": 4, "cap": 30000}`)
     in_json = sponsor_invoice.as_json(statement().matches[1].invoice)
     add_round_4("win", appearances)
     rows = (read_file("club/season.csv") else panic("it was just written")).lines()
@@ -267,27 +253,30 @@ test "--match prints one invoice, which later matches don't change" with scenari
 }
 
 test "an invoice has the season's cut after the match's own" with scenarios {
-  with_season(`{"matches": 4, "cap": 30000}`, () => {
+  with_example(() => {
+    start_season(`{"matches": 4, "cap": 30000}`)
     add_round_4("win", appearances)
-    expect printed("--match 'Round 4'").last_items(3)
+    expect printed("{inputs} --match 'Round 4'").last_items(3)
       == ["Cut to the cap -R$ 910,00", "Cut to the season cap -R$ 7.000,00", "Fee R$ 5.000,00"]
   })
 }
 
 test "a shortfall isn't on the last match's invoice" with scenarios {
-  with_season(`{"matches": 3, "floor": 50000}`, () => {
-    expect printed("--match 'Round 3'").last_items(3)
+  with_example(() => {
+    start_season(`{"matches": 3, "floor": 50000}`)
+    expect printed("{inputs} --match 'Round 3'").last_items(3)
       == ["Exposure R$ 9.910,00", "Bonus for a loss R$ 0,00", "Fee R$ 9.910,00"]
   })
 }
 
 test "--match is wrong with an unknown name, or without --season" with scenarios {
-  with_season(`{"matches": 4, "cap": 30000}`, () => {
+  with_example(() => {
+    start_season(`{"matches": 4, "cap": 30000}`)
     expect run_command("{inputs} --match 'Round 9'")
       == refusal(2, "--match: the season sheet has no match named Round 9 (see --help)")
 
     lone = "--audience club/audience.csv --appearances club/1.csv --result win"
-    expect run_command("--rates rates --contract contract {lone} --match 'Round 1'")
+    expect run_command("{terms} {lone} --match 'Round 1'")
       == refusal(2, "--match needs --season (see --help)")
   })
 }
