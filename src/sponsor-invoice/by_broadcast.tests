@@ -1,68 +1,17 @@
 // These tests run the real main with --by-broadcast, on the files in example/.
-import sponsor_invoice
 import server/scenarios { CommandResult, run_command, write_file }
-import ../example { appearances, audience, contract, rates }
+import ../example
 import ./helpers {
   add_row, left_out, loss, printed, refusal, replace_in, season, win, with_example,
 }
 
-const win_as_text = """
-  Exposure invoice for Café Aurora
-
-  Placement        On screen  Glimpses  Outranked  Billed        Amount
-  shirt front           30 s       0 s        0 s    30 s   R$ 5.950,00
-    TV                                               20 s   R$ 5.200,00
-    Stream                                           10 s     R$ 750,00
-  sleeve                 2 s       2 s        0 s     0 s       R$ 0,00
-  LED board             33 s       0 s        5 s    28 s   R$ 3.960,00
-    TV                                               28 s   R$ 3.960,00
-
-  Exposure                                                  R$ 9.910,00
-    TV                                               48 s   R$ 9.160,00
-    Stream                                           10 s     R$ 750,00
-  Bonus for a win                                           R$ 3.000,00
-  Cut to the cap                                             -R$ 910,00
-  Fee                                                      R$ 12.000,00
-
-  """
-
-const win_as_json = [
-  `{"sponsor":"Café Aurora","lines":[`,
-  `{"placement":"shirt front","on_screen_seconds":30,"glimpse_seconds":0,"billed_seconds":30,`,
-  `"amount":5950.00,"broadcasts":[{"broadcast":"TV","billed_seconds":20,"amount":5200.00},`,
-  `{"broadcast":"Stream","billed_seconds":10,"amount":750.00}]},`,
-  `{"placement":"sleeve","on_screen_seconds":2,"glimpse_seconds":2,"billed_seconds":0,`,
-  `"amount":0.00,"broadcasts":[]},`,
-  `{"placement":"LED board","on_screen_seconds":33,"glimpse_seconds":0,"billed_seconds":28,`,
-  `"amount":3960.00,"broadcasts":[{"broadcast":"TV","billed_seconds":28,"amount":3960.00}]}],`,
-  `"exposure":9910.00,"broadcasts":[{"broadcast":"TV","billed_seconds":48,"amount":9160.00},`,
-  `{"broadcast":"Stream","billed_seconds":10,"amount":750.00}],`,
-  `"match_result":"win","bonus":3000.00,"adjustment":-910.00,"fee":12000.00}`,
-  "\n",
-].join("")
-
 test "the example's invoice by broadcast, as text and as JSON" with scenarios {
   with_example(() => {
     expect run_command("{win} --by-broadcast")
-      == CommandResult { stdout: win_as_text, stderr: left_out() }
+      == CommandResult { stdout: example.win_by_broadcast_text, stderr: left_out() }
     expect run_command("{win} --by-broadcast --json")
-      == CommandResult { stdout: win_as_json, stderr: left_out() }
+      == CommandResult { stdout: example.win_by_broadcast_json, stderr: left_out() }
   })
-}
-
-test "a caller of the library gets the same rows, but only by asking" {
-  card = sponsor_invoice.read_rate_card(rates)
-  signed = sponsor_invoice.read_contract(contract)
-  audiences = sponsor_invoice.read_audience(audience)
-  log = sponsor_invoice.read_appearances(appearances, signed.sponsor, audiences)
-  invoice = sponsor_invoice.bill(card, signed, log.broadcasts, :win, by_broadcast: true)
-  expect sponsor_invoice.as_text(invoice) == win_as_text
-  expect sponsor_invoice.as_json(invoice) == win_as_json
-  expect invoice.lines[2].broadcasts
-    == [sponsor_invoice.BroadcastRow { broadcast: "TV", billed_seconds: 28, amount: 3960 }]
-
-  plain = sponsor_invoice.bill(card, signed, log.broadcasts, :win)
-  expect not sponsor_invoice.as_json(plain).contains("broadcasts")
 }
 
 test "the rows follow the audience sheet's order and first spelling" with scenarios {

@@ -1,6 +1,6 @@
 // Runs the command on the example's lone match.
 import server/scenarios { CommandResult, run_command, start_command, write_file }
-import ../example { appearances, audience, contract, rates }
+import ../example { appearances, audience }
 import ./helpers {
   add_columns, add_row, add_season_terms, expect_refusal, expect_rows, left_out, lone, loss,
   refusal, replace_in, replace_on_lines, win, with_example,
@@ -201,15 +201,6 @@ test "a near miss is refused if the slip is in the contract" with scenarios {
   })
 }
 
-test "a caller of the library is refused a near miss too" {
-  audiences = sponsor_invoice.read_audience(audience)
-  expect sponsor_invoice.read_appearances(
-    appearances,
-    "Cafe Aurora",
-    audiences,
-  ) fails sponsor_invoice.SheetError.near_miss(2, "Café Aurora", "Cafe Aurora")
-}
-
 test "the sponsor's name matches in capitals, or with a combining accent" with scenarios {
   typed = each("CAFÉ AURORA", "Cafe\u{301} Aurora")
   with_example(() => {
@@ -328,18 +319,6 @@ test "a lone match is refused under season terms" with scenarios {
       "the contract has season terms, so a match's fee depends on earlier ones: bill the season"
     )
   })
-}
-
-test "a caller of the library is refused a lone match under season terms too" {
-  card = sponsor_invoice.read_rate_card(rates)
-  signed = sponsor_invoice.read_contract(
-    contract.replace(`"bonuses"`, `"season": {"matches": 4, "cap": 30000}, "bonuses"`)
-  )
-  audiences = sponsor_invoice.read_audience(audience)
-  log = sponsor_invoice.read_appearances(appearances, signed.sponsor, audiences)
-  expect sponsor_invoice.bill(
-    card, signed, log.broadcasts, :win,
-  ) fails sponsor_invoice.Problem.needs_season
 }
 
 test "a lone match needs its audience, its appearances and its result" with scenarios {

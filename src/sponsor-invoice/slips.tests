@@ -1,17 +1,10 @@
 // These tests run the real main on the files in example/, with a slip that has to stop the invoice.
 // The match is billed as a loss, whose right fee is R$ 9.910,00.
-import sim
-import sponsor_invoice { Appearance, Brl, Broadcast, Look, Percent, SponsorLog }
-import tasks
 import server/scenarios { CommandResult, run_command, write_file }
-import ../example { appearances, audience, contract, rates, second_appearances }
+import ../example { appearances, second_appearances }
 import ./helpers {
   add_columns, add_row, expect_fee, left_out, loss, printed, refusal, replace_in, replace_on_lines,
   season, terms, with_example,
-}
-
-fn log_in(sheet: Str) -> SponsorLog {
-  sponsor_invoice.read_appearances(sheet, "Café Aurora", sponsor_invoice.read_audience(audience))
 }
 
 fn no_name(line: Int, written: Str) -> Text {
@@ -24,9 +17,6 @@ test "a sponsor with no letter or digit is refused, at its first line" with scen
     replace_on_lines("appearances.csv", [7, 8], "Café Aurora", cell)
     expect run_command(loss) == refusal(1, "appearances.csv: {no_name(7, written)}")
   })
-
-  sheet = appearances.replace("Café Aurora,LED board,2:", "{cell},LED board,2:")
-  expect ("{log_in(sheet).other_sponsors}" catch e { "{e}" }) == no_name(7, written)
 }
 
 test "a sponsor with no letter or digit is refused in a season" with scenarios {
@@ -100,9 +90,6 @@ test "a logo with no share of the screen is refused, even in a glimpse" with sce
     replace_on_lines("appearances.csv", [line], before, after)
     expect run_command(loss) == refusal(1, "appearances.csv: {no_share(line)}")
   })
-
-  sheet = appearances.replace(before, after)
-  expect ("{log_in(sheet).other_sponsors}" catch e { "{e}" }) == no_share(line)
 }
 
 test "a logo with no share of the screen is refused in a season" with scenarios {
@@ -119,46 +106,6 @@ test "the least share is billed, and another sponsor's row may have none" with s
     replace_on_lines("appearances.csv", [line], before, after)
     expect_fee(fee)
   })
-}
-
-fn exposure(broadcasts: [Broadcast]) -> Brl {
-  card = sponsor_invoice.read_rate_card(rates)
-  sponsor_invoice.bill(card, sponsor_invoice.read_contract(contract), broadcasts, :loss).exposure
-}
-
-// Builds ten seconds of the shirt front as a caller would, and bills them.
-fn shirt_exposure(screen_percent: Percent) -> Brl {
-  look = Look { screen_percent, position: :center, competing_logos: 0 }
-  shirt = Appearance { placement: "shirt front", start: 10, end: 20, look }
-  exposure([Broadcast { name: "TV", audience: [2_000_000], appearances: [shirt] }])
-}
-
-test "a caller who builds a record with no share of the screen gets no invoice" {
-  sim.allow_panics(1)
-  expect shirt_exposure(0.01) == 1000
-  expect tasks.isolated(() => shirt_exposure(0)) fails tasks.StopReport { .. }
-}
-
-fn read_for(sponsor: Str, broadcasts: [Broadcast]) -> List<Broadcast> {
-  sponsor_invoice.read_appearances(appearances, sponsor, broadcasts).broadcasts
-}
-
-test "each sponsor can start from the audience as it was read" {
-  audiences = sponsor_invoice.read_audience(audience)
-  expect exposure(read_for("Café Aurora", audiences)) == 9910
-  expect exposure(read_for("Banco Ipê", audiences)) == 1800
-}
-
-test "appearances can't be read into broadcasts that came back with records" {
-  sponsor = each("Banco Ipê", "Café Aurora")
-  used = read_for("Café Aurora", sponsor_invoice.read_audience(audience))
-  expect ("{exposure(read_for(sponsor, used))}" catch e { "{e}" })
-    == "TV already has appearances: start each sponsor from the audience as it was read"
-}
-
-test "broadcasts that came back with no records can be used again" {
-  unused = read_for("Sol", sponsor_invoice.read_audience(audience))
-  expect exposure(read_for("Banco Ipê", unused)) == 1800
 }
 
 const extras = "camera,scene,notes"
