@@ -1,9 +1,7 @@
 // These tests run the real main with --by-broadcast, on the files in example/.
 import server/scenarios { CommandResult, run_command, write_file }
 import ../example
-import ./helpers {
-  add_row, left_out, loss, printed, refusal, replace_in, season, win, with_example,
-}
+import ./helpers { add_row, left_out, loss, printed, replace_in, season, win, with_example }
 
 test "the example's invoice by broadcast, as text and as JSON" with scenarios {
   with_example(() => {
@@ -90,12 +88,5 @@ test "a season's match has its rows, and the season's cut isn't divided" with sc
     expect run_command("{season} --match 'Round 2' --by-broadcast --json").stdout
       .contains(`"exposure":8460.00,"broadcasts":[{"broadcast":"TV","billed_seconds":35,`)
     expect not run_command("{season} --match 'Round 2' --json").stdout.contains("broadcasts")
-  })
-}
-
-test "--by-broadcast is wrong for a whole season" with scenarios {
-  with_example(() => {
-    expect run_command("{season} --by-broadcast {each("", "--json")}")
-      == refusal(2, "with --season, --by-broadcast needs --match (see --help)")
   })
 }

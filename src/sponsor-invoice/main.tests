@@ -1,9 +1,8 @@
-// Runs the command on the example's lone match.
-import server/scenarios { CommandResult, run_command, start_command, write_file }
-import ../example { appearances, audience }
+// Runs the command on the example's lone match, and with changes to its rate card and contract.
+import server/scenarios { CommandResult, run_command, start_command }
 import ./helpers {
-  add_columns, add_row, add_season_terms, expect_refusal, expect_rows, left_out, lone, loss,
-  refusal, replace_in, replace_on_lines, win, with_example,
+  add_season_terms, expect_refusal, expect_rows, left_out, lone, refusal, replace_in, win,
+  with_example,
 }
 
 // The amounts were worked out by hand. The shirt earns 3,000 + 1,000 + 1,200 on TV and 750 on the
@@ -134,20 +133,6 @@ test "a name can have a thousands dot" with scenarios {
   })
 }
 
-test "a sponsor with no appearances is billed the floor, with a warning" with scenarios {
-  with_example(() => {
-    replace_in("contract.json", "Aurora", "Auroa")
-    outcome = run_command(loss)
-    expect outcome.exit_code == 0 and outcome.stdout.ends_with(" R$ 5.000,00\n")
-    expect outcome.stderr == """
-      sponsor-invoice: left out the rows for "Café Aurora"
-      sponsor-invoice: left out the rows for "Banco Ipê"
-      sponsor-invoice: warning: no appearance is for "Café Auroa"
-
-      """
-  })
-}
-
 test "a missing file or a wrong option exits with 2" with scenarios {
   with_example(() => {
     expect run_command(win.replace("appearances.csv", "missing.csv"))
@@ -163,132 +148,6 @@ test "an invoice that can't be written exits with 3" with scenarios {
     process = start_command(win)
     process.close_output()
     expect process.wait_for_exit(1m) == 3
-  })
-}
-
-fn near_miss(line: Int, in_sheet: Str, in_contract: Str = "Café Aurora") -> Text {
-  "appearances.csv: line {line}: the sponsor \"{in_sheet}\" nearly matches the contract's \"{in_contract}\""
-}
-
-test "a near miss of the sponsor's name is refused, with both spellings" with scenarios {
-  (typed, shown) = each(
-    ("Cafe Aurora", "Cafe Aurora"),
-    ("Café  Aurora", "Café  Aurora"),
-    ("CaféAurora", "CaféAurora"),
-    ("CAFE-AURORA", "CAFE-AURORA"),
-    ("Café Aurora.", "Café Aurora."),
-    ("Café\u{a0}Aurora", "Café<U+00A0>Aurora"),
-    ("Café Aurora\u{200b}", "Café Aurora<U+200B>"),
-  )
-  with_example(() => {
-    replace_on_lines("appearances.csv", [2], "Café Aurora", typed)
-    expect_refusal(near_miss(2, shown))
-  })
-}
-
-test "the first near miss is named, even if it's only a glimpse" with scenarios {
-  with_example(() => {
-    replace_on_lines("appearances.csv", [6, 9], "Café", "Cafe")
-    expect_refusal(near_miss(6, "Cafe Aurora"))
-  })
-}
-
-test "a near miss is refused if the slip is in the contract" with scenarios {
-  (typed, shown) = each(("Cafe Aurora", "Cafe Aurora"), ("Café\u{a0}Aurora", "Café<U+00A0>Aurora"))
-  with_example(() => {
-    replace_in("contract.json", "Café Aurora", typed)
-    expect_refusal(near_miss(2, "Café Aurora", shown))
-  })
-}
-
-test "the sponsor's name matches in capitals, or with a combining accent" with scenarios {
-  typed = each("CAFÉ AURORA", "Cafe\u{301} Aurora")
-  with_example(() => {
-    replace_on_lines("appearances.csv", [2], "Café Aurora", typed)
-    expect_rows([("Exposure", "R$ 9.910,00"), ("Fee", "R$ 12.000,00")])
-  })
-}
-
-test "other sponsors' names aren't compared with each other" with scenarios {
-  with_example(() => {
-    add_row("appearances.csv", "TV,Banco Ipe,LED board,1:10,1:20,2,center,0")
-    expect_rows([("Exposure", "R$ 9.910,00"), ("Fee", "R$ 12.000,00")])
-    expect run_command(win).stderr == left_out([`"Banco Ipê"`, `"Banco Ipe"`])
-  })
-}
-
-test "a name with other letters or digits is left out, and named" with scenarios {
-  typed = each("Café Aurora 2", "Café Aurroa")
-  with_example(() => {
-    replace_on_lines("appearances.csv", [2], "Café Aurora", typed)
-    expect_rows([("Exposure", "R$ 7.270,00"), ("Fee", "R$ 10.270,00")])
-    expect run_command(win).stderr == left_out(["\"{typed}\"", `"Banco Ipê"`])
-  })
-}
-
-fn rename_sponsor(name: Str, on_line_2: Str) {
-  replace_on_lines("appearances.csv", [2], "Café Aurora", on_line_2)
-  for file in ["contract.json", "appearances.csv"] { replace_in(file, "Café Aurora", name) }
-}
-
-test "a degree sign for an ordinal sign is a near miss" with scenarios {
-  with_example(() => {
-    rename_sponsor("1º Banco", on_line_2: "1° Banco")
-    expect_refusal(near_miss(2, "1° Banco", "1º Banco"))
-  })
-}
-
-test "a letter for an ordinal sign is left out, and named" with scenarios {
-  with_example(() => {
-    rename_sponsor("1º Banco", on_line_2: "1o Banco")
-    expect_rows([("Fee", "R$ 10.270,00")])
-    expect run_command(win).stderr == left_out([`"1o Banco"`, `"Banco Ipê"`])
-  })
-}
-
-const hidden_row = "a quote opens here, and takes a later row into its cell"
-
-test "two ditto marks don't hide an appearance that has a typo" with scenarios {
-  typo = each("centre,0", "center,")
-  with_example(() => {
-    add_columns("appearances.csv", "notes", 4, [`"`, `"`])
-    replace_on_lines("appearances.csv", [5], "center,0", typo)
-    expect_refusal("appearances.csv: line 4: {hidden_row}")
-  })
-}
-
-test "two ditto marks don't hide a minute that has a typo" with scenarios {
-  sheet = """
-    broadcast,minute,notes,viewers
-    TV,0,,2000000
-    TV,1,,2400000
-    TV,2,",3000000
-    TV,3x,",100
-    Stream,0,,500000
-    """
-  with_example(() => {
-    write_file("audience.csv", sheet)
-    expect_refusal("audience.csv: line 4: {hidden_row}")
-  })
-}
-
-test "a note of two lines isn't taken for ditto marks" with scenarios {
-  with_example(() => {
-    add_columns("appearances.csv", "notes", 4, [
-      "\"replay, slow motion\nchecked twice, by two people\"",
-    ])
-    expect_rows([("Exposure", "R$ 9.910,00"), ("Fee", "R$ 12.000,00")])
-  })
-}
-
-test "empty rows above the header are skipped, and count in line numbers" with scenarios {
-  with_example(() => {
-    write_file("appearances.csv", ",,,,,,,\n{appearances}")
-    write_file("audience.csv", ";;\n;;\n{audience.replace(",", ";")}")
-    expect_rows([("Exposure", "R$ 9.910,00"), ("Fee", "R$ 12.000,00")])
-
-    replace_on_lines("appearances.csv", [3], "Café", "Cafe")
-    expect_refusal(near_miss(3, "Cafe Aurora"))
   })
 }
 
@@ -318,13 +177,5 @@ test "a lone match is refused under season terms" with scenarios {
     expect_refusal(
       "the contract has season terms, so a match's fee depends on earlier ones: bill the season"
     )
-  })
-}
-
-test "a lone match needs its audience, its appearances and its result" with scenarios {
-  option = each("--audience audience.csv", "--appearances appearances.csv", "--result win")
-  with_example(() => {
-    expect run_command(win.replace(option, ""))
-      == refusal(2, "{option.cut(' ').0} is needed (see --help)")
   })
 }

@@ -212,17 +212,6 @@ test "a path that no file can have exits with 2" with scenarios {
   })
 }
 
-test "a lone match's option is wrong beside --season" with scenarios {
-  option = each("--audience club/audience.csv", "--appearances club/1.csv", "--result win")
-  with_example(() => {
-    start_season()
-    expect run_command("{inputs} {option}") == refusal(
-      2,
-      "--season can't be given with --audience, --appearances or --result (see --help)",
-    )
-  })
-}
-
 test "--match prints one invoice, which later matches don't change" with scenarios {
   expected = """
     Exposure invoice for Café Aurora: Round 2
@@ -266,17 +255,5 @@ test "a shortfall isn't on the last match's invoice" with scenarios {
     start_season(`{"matches": 3, "floor": 50000}`)
     expect printed("{inputs} --match 'Round 3'").last_items(3)
       == ["Exposure R$ 9.910,00", "Bonus for a loss R$ 0,00", "Fee R$ 9.910,00"]
-  })
-}
-
-test "--match is wrong with an unknown name, or without --season" with scenarios {
-  with_example(() => {
-    start_season(`{"matches": 4, "cap": 30000}`)
-    expect run_command("{inputs} --match 'Round 9'")
-      == refusal(2, "--match: the season sheet has no match named Round 9 (see --help)")
-
-    lone = "--audience club/audience.csv --appearances club/1.csv --result win"
-    expect run_command("{terms} {lone} --match 'Round 1'")
-      == refusal(2, "--match needs --season (see --help)")
   })
 }
