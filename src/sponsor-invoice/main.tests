@@ -1,8 +1,8 @@
 // Runs the command on the example's lone match, and with changes to its rate card and contract.
-import server/scenarios { CommandResult, run_command, start_command }
+import server/scenarios { CommandResult, remove_file, run_command, start_command }
 import ./helpers {
-  add_season_terms, expect_refusal, expect_rows, left_out, lone, refusal, replace_in, win,
-  with_example,
+  add_season_terms, expect_refusal, expect_rows, left_out, lone, loss, refusal, replace_in, season,
+  win, with_example,
 }
 
 // The amounts were worked out by hand. The shirt earns 3,000 + 1,000 + 1,200 on TV and 750 on the
@@ -140,6 +140,27 @@ test "a missing file or a wrong option exits with 2" with scenarios {
 
     expect run_command(lone).exit_code == 2
     expect run_command("{lone} --result won").exit_code == 2
+  })
+}
+
+test "the options are checked first, then the rate card, the contract and the sheets"
+    with scenarios {
+  (command, contract, in_match) =
+    each((loss, "contract.json", ""), (season, "season-contract.json", "Round 1: "))
+  with_example(() => {
+    replace_in("rates.json", "100.00", "100.001")
+    replace_in(contract, `"cap": 12000`, `"cpa": 12000`)
+    remove_file("audience.csv")
+    expect run_command(lone) == refusal(2, "--result is needed (see --help)")
+    expect run_command(command)
+      == refusal(1, `rates.json: "placements[0].rate": must have at most 2 digits after the point`)
+
+    replace_in("rates.json", "100.001", "100.00")
+    expect run_command(command)
+      == refusal(1, "{contract}: line 4: cpa isn't allowed here. Did you mean cap?")
+
+    replace_in(contract, "cpa", "cap")
+    expect run_command(command) == refusal(2, "{in_match}audience.csv: no such file or folder")
   })
 }
 

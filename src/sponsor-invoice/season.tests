@@ -1,10 +1,14 @@
 // These tests run the real main on seasons of the example's match, whose exposure is R$ 9.910,00.
 // The sheets are in the folder club, and the command is run from the one above it.
+import file_details
 import json
 import sponsor_invoice { Brl, Statement }
-import server/scenarios { CommandResult, read_file, remove_file, run_command, write_file }
-import ../example { appearances, audience }
-import ./helpers { add_season_terms, printed, refusal, replace_in, terms, with_example }
+import system { FakeDisk }
+import server/scenarios {
+  CommandResult, main_host, read_file, remove_file, run_command, write_file,
+}
+import ../example { appearances, audience, second_appearances }
+import ./helpers { add_season_terms, printed, refusal, replace_in, season, terms, with_example }
 
 const header = "match,result,audience,appearances\n"
 
@@ -31,11 +35,13 @@ fn add_round_4(match_result: Str, sheet: Str) {
   write_file("club/season.csv", "{three_rounds}Round 4,{match_result},audience.csv,4.csv\n")
 }
 
-fn statement() -> Statement {
-  json.decode_strict<Statement>(run_command("{inputs} --json").stdout)
+fn statement(command: Str = inputs) -> Statement {
+  json.decode_strict<Statement>(run_command("{command} --json").stdout)
 }
 
-fn fees() -> List<Brl> { statement().matches.map(billed => billed.invoice.fee) }
+fn fees(command: Str = inputs) -> List<Brl> {
+  statement(command).matches.map(billed => billed.invoice.fee)
+}
 
 test "a statement with no season terms" with scenarios {
   expected = """
@@ -141,6 +147,28 @@ test "a path can lead below or above the sheet's folder" with scenarios {
   })
 }
 
+// Making a link can wait, and `edit_disk` can't, so the disk is taken out for that.
+fn add_link(target: Path, link: Path) {
+  var disk = main_host().edit_disk(held => replace(edit held, FakeDisk.new()))
+  with Fs, Disk, FileInfo, FileControl = edit disk { file_details.make_symlink(target, link) }
+  main_host().edit_disk(held => swap(edit held, edit disk))
+}
+
+test "a sheet that's reached through a link has its paths read from the link's folder"
+    with scenarios {
+  linked = season.replace("season.csv", "other/season.csv")
+  with_example(() => {
+    main_host().edit_disk(disk => { disk.folders["other"] = true })
+    add_link("../season.csv", "other/season.csv")
+    expect run_command(linked) == refusal(2, "Round 1: other/audience.csv: no such file or folder")
+
+    write_file("other/audience.csv", audience)
+    write_file("other/appearances.csv", second_appearances)
+    write_file("other/appearances-2.csv", second_appearances)
+    expect fees(linked) == [11_460, 8540]
+  })
+}
+
 test "a mistake in the season sheet is refused, with its line" with scenarios {
   (file, before, after, message) = each(
     ("club/season.csv", "Round 3", "ROUND 1", "line 4: the match ROUND 1 is already listed"),
@@ -184,6 +212,23 @@ test "a mistake in any match stops everything, and names the match" with scenari
     replace_in("club/3.csv", before, after)
     expect run_command("{inputs} {each("", "--match 'Round 1'")}")
       == refusal(1, "Round 3: {message}")
+  })
+}
+
+test "the whole season sheet is checked first, and then each match in turn" with scenarios {
+  with_example(() => {
+    replace_in("appearances.csv", "sleeve", "socks")
+    remove_file("appearances-2.csv")
+    expect run_command(season) == refusal(
+      1,
+      "Round 1: socks on TV from 0:01:30 to 0:01:32: the rate card has no such placement",
+    )
+
+    replace_in("season.csv", "draw", "drew")
+    expect run_command(season) == refusal(
+      1,
+      "season.csv: result: must be one of the allowed values (win, draw, loss), on line 3",
+    )
   })
 }
 

@@ -1,7 +1,7 @@
 // Runs the command with other spellings of the sponsor's name, and with other sponsors' names.
 import server/scenarios { run_command }
 import ./helpers {
-  add_row, expect_fee, expect_refusal, expect_rows, left_out, loss, refusal, replace_in,
+  add_row, expect_fee, expect_refusal, expect_rows, left_out, loss, printed, refusal, replace_in,
   replace_on_lines, season, win, with_example,
 }
 
@@ -56,6 +56,16 @@ test "other sponsors' names aren't compared with each other" with scenarios {
   })
 }
 
+test "a lone match names each spelling that's left out, and a season only the first"
+    with scenarios {
+  with_example(() => {
+    add_row("appearances.csv", "TV,BANCO IPÊ,LED board,1:10,1:20,2,center,0")
+    expect_fee("R$ 9.910,00", left_out([`"Banco Ipê"`, `"BANCO IPÊ"`]))
+    expect printed(season).has("Total R$ 20.000,00")
+    expect run_command(season).stderr == left_out([`"Banco Ipê", first in "Round 1"`])
+  })
+}
+
 test "a name with other letters or digits is left out, and named" with scenarios {
   typed = each("Café Aurora 2", "Café Aurroa")
   with_example(() => {
@@ -82,6 +92,19 @@ test "a letter for an ordinal sign is left out, and named" with scenarios {
     rename_sponsor("1º Banco", on_line_2: "1o Banco")
     expect_rows([("Fee", "R$ 10.270,00")])
     expect run_command(win).stderr == left_out([`"1o Banco"`, `"Banco Ipê"`])
+  })
+}
+
+test "æ is typed as ae in a near miss, and ² is a digit" with scenarios {
+  with_example(() => {
+    rename_sponsor("Cæsar m²", on_line_2: "Cæsar m²")
+    expect_fee("R$ 9.910,00")
+
+    replace_on_lines("appearances.csv", [2], "Cæsar m²", "Caesar m²")
+    expect run_command(loss) == refusal(1, near_miss(2, "Caesar m²", "Cæsar m²"))
+
+    replace_on_lines("appearances.csv", [2], "Caesar m²", "Cæsar m")
+    expect_fee("R$ 7.270,00", left_out([`"Cæsar m"`, `"Banco Ipê"`]))
   })
 }
 
