@@ -15,6 +15,7 @@ import ./src/money
 import ./src/rate_card
 import ./src/report
 import ./src/seasons
+import ./src/sheet_errors
 import ./src/sheets
 import ./src/statements
 import ./src/tracks
@@ -47,7 +48,7 @@ pub type Look = rate_card.Look
 pub type Position = rate_card.Position
 pub type SponsorLog = sheets.SponsorLog
 pub type SeasonRow = sheets.SeasonRow
-pub type SheetError = sheets.SheetError
+pub type SheetError = sheet_errors.SheetError
 
 pub type Invoice = billing.Invoice
 pub type Line = billing.Line

@@ -6,7 +6,8 @@ import ./broadcasts { Broadcast }
 import ./contracts { Contract, MatchResult }
 import ./names
 import ./rate_card { Count, Look, Name, Percent, Position }
-import ./stray_quotes
+import ./sheet_errors { SheetError }
+import ./sheet_reader { each_row }
 import ./timecode { Timecode }
 import ./tracks { Appearance }
 
@@ -37,50 +38,6 @@ pub data SeasonRow { name: Name, match_result: MatchResult, audience: Name, appe
 SeasonRow is csv.Csv { name as "match", match_result as "result" }
 
 const season_sample: List<Text> = ["Round 1", "win", "audience.csv", "appearances.csv"]
-
-pub type SheetError =
-  | missing_column(name: Text)
-  | repeated_minute(line: Int, broadcast: Text, minute: Int)
-  | missing_minute(broadcast: Text, minute: Int)
-  | has_appearances(broadcast: Text)
-  | unknown_broadcast(line: Int, broadcast: Text)
-  | ends_too_soon(line: Int)
-  | no_screen_share(line: Int)
-  | hidden_row(line: Int)
-  | near_miss(line: Int, in_sheet: Text, in_contract: Text)
-  | unnamed_sponsor(line: Int, in_sheet: Text)
-  | repeated_match(line: Int, name: Text)
-  | too_many_matches(line: Int, matches: Int)
-  | repeated_appearances(line: Int, path: Text)
-
-pub SheetError is Shown {
-  fn text(self) -> Text {
-    match self {
-      :missing_column(name) => "the header row has no column named {name}"
-      :repeated_minute(line, broadcast, minute) =>
-        "line {line}: {broadcast} already has an audience for minute {minute}"
-      :missing_minute(broadcast, minute) => "{broadcast} has no audience for minute {minute}"
-      :has_appearances(broadcast) =>
-        "{broadcast} already has appearances: start each sponsor from the audience as it was read"
-      :unknown_broadcast(line, broadcast) => "line {line}: {broadcast} has no audience figures"
-      :ends_too_soon(line) => "line {line}: the end has to be after the start"
-      :no_screen_share(line) =>
-        "line {line}: the logo takes none of the screen: remove the row, or write at least 0.01"
-      :hidden_row(line) => "line {line}: a quote opens here, and takes a later row into its cell"
-      :near_miss(line, in_sheet, in_contract) =>
-        "line {line}: the sponsor {names.spelled_out(in_sheet)} nearly matches the contract's "
-          + names.spelled_out(in_contract)
-      :unnamed_sponsor(line, in_sheet) =>
-        "line {line}: the sponsor {names.spelled_out(in_sheet)} has no letter or digit: "
-          + "write the name in full"
-      :repeated_match(line, name) => "line {line}: the match {name} is already listed"
-      :too_many_matches(line, matches) =>
-        "line {line}: the contract's season has only {matches.with_noun("match", "matches")}"
-      :repeated_appearances(line, path) =>
-        "line {line}: {path} is already an earlier match's appearances"
-    }
-  }
-}
 
 // One broadcast's figures so far, which may come in any order.
 data Figures { name: Text, viewers_by_minute: Map<Int, Count> = Map() }
@@ -228,141 +185,4 @@ pub fn read_season(sheet: Str, contract: Contract) -> List<SeasonRow> {
 fn path_key(path: Str) -> Text {
   root = if path.starts_with("/") { "/" } else { "" }
   root + path.split('/').filter(part => part != "" and part != ".").join("/")
-}
-
-// Passes on each row that isn't blank, with its line number. `sample` is any valid row, in the
-// order of Row's fields, in which to try a cell by itself.
-fn each_row<Row: csv.Csv + Owned, E>(written: Str, sample: [Text], handle: fn(Int, Row) fails E) {
-  emptied = without_leading_blank_rows(written)
-  sheet = if emptied is some(text) { text[..] } else { written }
-  columns = csv.column_names<Row>()
-  separator = find_separator(sheet, columns)
-  var header = csv.reader(sheet, separator)
-  _ = header.next()
-  if has_ditto_marks(header.row, separator) { fail SheetError.hidden_row(header.line) }
-
-  mended = without_repeated_extra_headings(sheet, separator, columns)
-  var reader = csv.named_reader(if mended is some(text) { text[..] } else { sheet }, separator)
-  for column in columns {
-    if not has_column(reader.names, column) { fail SheetError.missing_column(column) }
-  }
-
-  layout = stray_quotes.Layout.new(header.row, columns, separator)
-  if hides_a_row<Row>(header.row, layout, sample) { fail SheetError.hidden_row(header.line) }
-
-  while reader.next() {
-    if has_ditto_marks(reader.row, separator) { fail SheetError.hidden_row(reader.line) }
-    if is_blank_row(reader.row) { continue }
-    if hides_a_row<Row>(reader.row, layout, sample) { fail SheetError.hidden_row(reader.line) }
-
-    handle(reader.line, reader.decode<Row>(record_options(separator)))
-  }
-}
-
-const separators: List<csv.Separator> = [',', ';', '\t', '|']
-
-// The reader would take a row of blank cells for the header, so this makes each an empty line,
-// which it skips and still counts. It returns none if there's no such row.
-fn without_leading_blank_rows(sheet: Str) -> Text? {
-  var empty_lines = "", rest = sheet
-  while not rest.is_empty() {
-    (line, after) = rest.cut('\n')
-    if not is_blank_line(line.trim_suffix("\r")) { break }
-    empty_lines += "\n"
-    rest = after else ""
-  }
-
-  if empty_lines.is_empty() { none } else { empty_lines + rest }
-}
-
-fn is_blank_line(line: Str) -> Bool {
-  separators.any(separator => {
-    rows = csv.rows(line, separator) catch _ { return false }
-    rows.all(row => is_blank_row(row))
-  })
-}
-
-fn is_blank_row(cells: [Text]) -> Bool { cells.all(cell => cell.is_blank()) }
-
-// Returns the separator that finds most of the columns in the header, or else the ditto marks that
-// hide them. Punctuation in an extra column can mislead csv's guess, so that only settles a tie.
-fn find_separator(sheet: Str, columns: [Text]) -> csv.Separator {
-  candidates = [csv.guess_separator(sheet)] + separators
-  candidates.max_by(separator => {
-    var header = csv.reader(sheet, separator)
-
-    // With the wrong separator, quotes are out of place.
-    _ = header.next() catch _ { return (0, false) }
-    found = columns.count(column => has_column(header.row, column))
-    (found, has_ditto_marks(header.row, separator))
-  }) else never
-}
-
-fn has_column(headings: [Text], column: Str) -> Bool { headings.any(name => name.trim() == column) }
-
-// A Brazilian spreadsheet separates cells with semicolons, and then writes decimals with a comma.
-fn record_options(separator: csv.Separator) -> csv.RecordOptions {
-  csv.RecordOptions {
-    trim_cells: true,
-    decimal_mark: if separator == ';' { :comma } else { :point },
-  }
-}
-
-// To CSV, two ditto marks make one cell of all that's between them. This says whether the quotes
-// around a cell of several lines would each stand alone in a cell, were they plain text.
-fn has_ditto_marks(cells: [Text], separator: csv.Separator) -> Bool {
-  cells.any(cell => {
-    if not cell.has('\n') { return false }
-
-    parts = cell.split('\n').list().flat_map(line => line.split(separator).list())
-    parts is [after_opening, .., before_closing]
-      and after_opening.is_blank()
-      and before_closing.is_blank()
-  })
-}
-
-fn hides_a_row<Row: csv.Csv + Owned>(
-  cells: [Text],
-  layout: stray_quotes.Layout,
-  sample: [Text],
-) -> Bool {
-  layout.hides_a_row(
-    cells,
-    (column, cell) => is_valid_cell<Row>(sample, column, cell, layout.separator),
-  )
-}
-
-// Says whether the sample row is still valid with this cell in the column.
-fn is_valid_cell<Row: csv.Csv + Owned>(
-  sample: [Text],
-  column: Str,
-  cell: Str,
-  separator: csv.Separator,
-) -> Bool {
-  columns = csv.column_names<Row>()
-  var writer = csv.Writer.for_programs(separator)
-  writer.write_row(columns)
-  for at, usual in sample {
-    writer.write_cell(if columns.get(at) == column { cell } else { usual })
-  }
-
-  _ = csv.decode<Row>(writer.take_text(), separator, record_options(separator)) catch _ {
-    return false
-  }
-
-  true
-}
-
-// The reader refuses any repeated heading but an empty one. That only matters for a column that's
-// read, so this puts a number before each of the others. It returns none if nothing is repeated.
-fn without_repeated_extra_headings(sheet: Str, separator: csv.Separator, columns: [Text]) -> Text? {
-  var header = csv.reader(sheet, separator), changes = List<csv.Change>()
-  if not header.next() or Set.of(header.row).size == header.row.size { return none }
-  for at, name in header.row {
-    if not columns.has(name.trim()) { changes.push(:set(header.row_number, at, "{at} {name}")) }
-  }
-
-  csv.with_changes(sheet, csv.Writer.for_programs(separator), changes) catch csv.MissingRow(_) {
-    panic("the header row was just read")
-  }
 }
