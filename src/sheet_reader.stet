@@ -2,21 +2,19 @@
 // extra columns.
 import csv
 import ./sheet_errors { SheetError }
-import ./stray_quotes
+import ./stray_quotes { Layout, has_ditto_marks }
 
-// Passes on each row that isn't blank, with its line number. `sample` is any valid row, in the
-// order of Row's fields, in which to try a cell by itself.
-pub fn each_row<Row: csv.Csv + Owned, E>(
-  written: Str,
-  sample: [Text],
-  handle: fn(Int, Row) fails E,
-) {
+// Passes on each row that isn't blank, with its line number. `sample` is any valid row, for the
+// check of stray quotes.
+pub fn each_row<Row: csv.Csv + Owned, E>(written: Str, sample: Row, handle: fn(Int, Row) fails E) {
   emptied = without_leading_blank_rows(written)
   sheet = if emptied is some(text) { text[..] } else { written }
   columns = csv.column_names<Row>()
   separator = find_separator(sheet, columns)
   var header = csv.reader(sheet, separator)
   _ = header.next()
+
+  // Ditto marks can take a column's heading into their cell, so they're refused before it's missed.
   if has_ditto_marks(header.row, separator) { fail SheetError.hidden_row(header.line) }
 
   mended = without_repeated_extra_headings(sheet, separator, columns)
@@ -25,15 +23,13 @@ pub fn each_row<Row: csv.Csv + Owned, E>(
     if not has_column(reader.names, column) { fail SheetError.missing_column(column) }
   }
 
-  layout = stray_quotes.Layout.new(header.row, columns, separator)
-  if hides_a_row<Row>(header.row, layout, sample) { fail SheetError.hidden_row(header.line) }
+  options = record_options(separator)
+  layout = Layout.new(header.row, sample, separator, options)
+  if layout.hides_a_row(header.row) { fail SheetError.hidden_row(header.line) }
 
   while reader.next() {
-    if has_ditto_marks(reader.row, separator) { fail SheetError.hidden_row(reader.line) }
-    if is_blank_row(reader.row) { continue }
-    if hides_a_row<Row>(reader.row, layout, sample) { fail SheetError.hidden_row(reader.line) }
-
-    handle(reader.line, reader.decode<Row>(record_options(separator)))
+    if layout.hides_a_row(reader.row) { fail SheetError.hidden_row(reader.line) }
+    if not is_blank_row(reader.row) { handle(reader.line, reader.decode<Row>(options)) }
   }
 }
 
@@ -84,51 +80,6 @@ fn record_options(separator: csv.Separator) -> csv.RecordOptions {
     trim_cells: true,
     decimal_mark: if separator == ';' { :comma } else { :point },
   }
-}
-
-// To CSV, two ditto marks make one cell of all that's between them. This says whether the quotes
-// around a cell of several lines would each stand alone in a cell, were they plain text.
-fn has_ditto_marks(cells: [Text], separator: csv.Separator) -> Bool {
-  cells.any(cell => {
-    if not cell.has('\n') { return false }
-
-    parts = cell.split('\n').list().flat_map(line => line.split(separator).list())
-    parts is [after_opening, .., before_closing]
-      and after_opening.is_blank()
-      and before_closing.is_blank()
-  })
-}
-
-fn hides_a_row<Row: csv.Csv + Owned>(
-  cells: [Text],
-  layout: stray_quotes.Layout,
-  sample: [Text],
-) -> Bool {
-  layout.hides_a_row(
-    cells,
-    (column, cell) => is_valid_cell<Row>(sample, column, cell, layout.separator),
-  )
-}
-
-// Says whether the sample row is still valid with this cell in the column.
-fn is_valid_cell<Row: csv.Csv + Owned>(
-  sample: [Text],
-  column: Str,
-  cell: Str,
-  separator: csv.Separator,
-) -> Bool {
-  columns = csv.column_names<Row>()
-  var writer = csv.Writer.for_programs(separator)
-  writer.write_row(columns)
-  for at, usual in sample {
-    writer.write_cell(if columns.get(at) == column { cell } else { usual })
-  }
-
-  _ = csv.decode<Row>(writer.take_text(), separator, record_options(separator)) catch _ {
-    return false
-  }
-
-  true
 }
 
 // The reader refuses any repeated heading but an empty one. That only matters for a column that's

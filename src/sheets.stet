@@ -15,8 +15,6 @@ data AudienceRow { broadcast: Name, minute: Count, viewers: Count }
 
 AudienceRow is csv.Csv
 
-const audience_sample: List<Text> = ["TV", "0", "1"]
-
 data AppearanceRow {
   broadcast: Name,
   sponsor: Name,
@@ -30,14 +28,32 @@ data AppearanceRow {
 
 AppearanceRow is csv.Csv
 
-const appearance_sample: List<Text> = ["TV", "Sol", "shirt", "0", "1", "1", "center", "0"]
-
 // `audience` and `appearances` are the paths of the match's sheets, from the season sheet's folder.
 pub data SeasonRow { name: Name, match_result: MatchResult, audience: Name, appearances: Name }
 
 SeasonRow is csv.Csv { name as "match", match_result as "result" }
 
-const season_sample: List<Text> = ["Round 1", "win", "audience.csv", "appearances.csv"]
+// To tell whether stray quotes hide a row, `each_row` tries single cells in a row that's otherwise
+// valid. Any valid row will do for that.
+const audience_sample = AudienceRow { broadcast: "TV", minute: 0, viewers: 1 }
+
+const appearance_sample = AppearanceRow {
+  broadcast: "TV",
+  sponsor: "Sol",
+  placement: "shirt",
+  start: Timecode { seconds: 0 },
+  end: Timecode { seconds: 1 },
+  screen_percent: 1,
+  position: :center,
+  competing_logos: 0,
+}
+
+const season_sample = SeasonRow {
+  name: "Round 1",
+  match_result: :win,
+  audience: "tv.csv",
+  appearances: "1.csv",
+}
 
 // One broadcast's figures so far, which may come in any order.
 data Figures { name: Text, viewers_by_minute: Map<Int, Count> = Map() }

@@ -1,5 +1,6 @@
-// Finds the rows that stray quotes have joined into one. A stray quote can't be told from a real
-// note's by where it stands, and a row may have both. So this tries each quote both ways.
+// Finds the rows that stray quotes have joined into one. Ditto marks are known by where they stand.
+// Any other stray quote can't be told from a real note's like that, and a row may have both. So
+// this tries each quote both ways.
 import csv
 
 // What's between two separators or line breaks, with any quotes taken as plain text.
@@ -11,18 +12,67 @@ data Cell { text: Text, ends_row: Bool, rest: [Piece] }
 // What's left to read of a header and of the rows under it, and the columns that it still needs.
 data Progress { header: [Piece], rows: List<[Piece]>, columns: List<Str> }
 
-// `columns` has the headings of those that are read.
-pub type Layout { header: List<Piece>, columns: List<Text>, pub readonly separator: csv.Separator }
-
-pub fn Layout.new(headings: [Text], columns: [Text], separator: csv.Separator) -> Layout {
-  Layout { header: pieces_of(headings, separator), columns, separator }
+// How one sheet's rows are read. `columns` has the headings of those that are read, and `sample`
+// has a valid cell for each.
+pub type Layout<Row: csv.Csv + Owned> {
+  header: List<Piece>,
+  columns: List<Text>,
+  sample: List<Text>,
+  separator: csv.Separator,
+  options: csv.RecordOptions,
 }
 
-// Says whether what CSV took for one row can be read as a header or a valid row, with a valid row
-// on a later line. `is_valid` says whether a column may have a cell.
-pub fn Layout.hides_a_row(self, cells: [Text], is_valid: fn(Str, Str) -> Bool) -> Bool {
-  if not cells.any(cell => cell.has('\n')) { return false }
+// `sample` is any valid row.
+pub fn Layout.new(
+  headings: [Text],
+  sample: Row,
+  separator: csv.Separator,
+  options: csv.RecordOptions,
+) -> Layout<Row> {
+  Layout {
+    header: pieces_of(headings, separator),
+    columns: csv.column_names<Row>(),
+    sample: cells_of(sample, separator, options) catch _ { panic("the sample row is valid") },
+    separator,
+    options,
+  }
+}
 
+fn cells_of<Row: csv.Csv>(
+  row: Row,
+  separator: csv.Separator,
+  options: csv.RecordOptions,
+) -> List<Text> {
+  var writer = csv.Writer.for_programs(separator)
+  if options.decimal_mark is some(mark) { writer.use_decimal_mark(mark) }
+  writer.write_header<Row>()
+  writer.write_record(row)
+  text = writer.take_text()
+  var reader = csv.named_reader(text, separator)
+  _ = reader.next()
+  reader.row
+}
+
+// Says whether what CSV took for one row, or for the header, is really several.
+pub fn Layout.hides_a_row(self, cells: [Text]) -> Bool {
+  cells.any(cell => cell.has('\n')) and (has_ditto_marks(cells, @separator) or @joins_rows(cells))
+}
+
+// To CSV, two ditto marks make one cell of all that's between them. This says whether the quotes
+// around a cell of several lines would each stand alone in a cell, were they plain text.
+pub fn has_ditto_marks(cells: [Text], separator: csv.Separator) -> Bool {
+  cells.any(cell => {
+    if not cell.has('\n') { return false }
+
+    parts = cell.split('\n').list().flat_map(line => line.split(separator).list())
+    parts is [after_opening, .., before_closing]
+      and after_opening.is_blank()
+      and before_closing.is_blank()
+  })
+}
+
+// Says whether the cells can be read as a header or a valid row, with a valid row on a later line.
+fn Layout.joins_rows(self, cells: [Text]) -> Bool {
   pieces = pieces_of(cells, @separator)
   for at in 1..pieces.size {
     if not starts_line(pieces, at) { continue }
@@ -30,13 +80,11 @@ pub fn Layout.hides_a_row(self, cells: [Text], is_valid: fn(Str, Str) -> Bool) -
     // Most real notes leave too little on one side for a row, which is quick to see.
     (above, below) = (pieces[..at], pieces[at..])
     if min(above.size, below.size) < @columns.size { continue }
-    if not @can_read(@header, [below], is_valid) { continue }
+    if not @can_read(@header, [below]) { continue }
 
-    if @can_read(above, [], is_valid) { return true }
+    if @can_read(above, []) { return true }
     for start in 0..at {
-      if starts_line(above, start) and @can_read(@header, [above[start..], below], is_valid) {
-        return true
-      }
+      if starts_line(above, start) and @can_read(@header, [above[start..], below]) { return true }
     }
   }
 
@@ -52,7 +100,7 @@ fn starts_line(pieces: [Piece], at: Size) -> Bool {
 // Says whether `header` can be read as starting with a header that has all the columns, and each of
 // `rows` as starting with a valid row under it. They're read side by side, a cell at a time, and
 // ways that meet again go on as one, so the work doesn't double with each quote.
-fn Layout.can_read(self, header: [Piece], rows: [[Piece]], is_valid: fn(Str, Str) -> Bool) -> Bool {
+fn Layout.can_read(self, header: [Piece], rows: [[Piece]]) -> Bool {
   var pending: List<Progress> = [Progress { header, rows, columns: @columns.map(name => name[..]) }]
   var seen = Set<List<Int>>()
   while pending.pop() is some(left) {
@@ -62,7 +110,7 @@ fn Layout.can_read(self, header: [Piece], rows: [[Piece]], is_valid: fn(Str, Str
       var ways: List<List<[Piece]>> = [[]]
       for row in left.rows {
         fitting = first_cells(row, @separator).filter(cell => {
-          cell.ends_row == heading.ends_row and (not is_read or is_valid(name, cell.text))
+          cell.ends_row == heading.ends_row and (not is_read or @is_valid_cell(name, cell.text))
         })
 
         ways = ways.flat_map(way => fitting.map(cell => way + [cell.rest]))
@@ -80,6 +128,18 @@ fn Layout.can_read(self, header: [Piece], rows: [[Piece]], is_valid: fn(Str, Str
   }
 
   false
+}
+
+// Says whether the sample row is still valid with this cell in the column.
+fn Layout.is_valid_cell(self, column: Str, cell: Str) -> Bool {
+  var writer = csv.Writer.for_programs(@separator)
+  writer.write_row(@columns)
+  for at, usual in @sample {
+    writer.write_cell(if @columns.get(at) == column { cell } else { usual })
+  }
+
+  _ = csv.decode<Row>(writer.take_text(), @separator, @options) catch _ { return false }
+  true
 }
 
 // Writes the cells as CSV again, to get their quotes back, and cuts that up.
