@@ -9,8 +9,9 @@ data Piece { text: Text, ends_line: Bool }
 // One way to read the first cell of some pieces, and the pieces that it leaves.
 data Cell { text: Text, ends_row: Bool, rest: [Piece] }
 
-// What's left to read of a header and of the rows under it, and the columns that it still needs.
-data Progress { header: [Piece], rows: List<[Piece]>, columns: List<Str> }
+// What's left of a header and of each row under it, once as many cells have been read from each,
+// and the columns that the header still has to name.
+data Unread { header: [Piece], rows: List<[Piece]>, columns: List<Str> }
 
 // How one sheet's rows are read. `columns` has the headings of those that are read, and `sample`
 // has a valid cell for each.
@@ -101,27 +102,27 @@ fn starts_line(pieces: [Piece], at: Size) -> Bool {
 // `rows` as starting with a valid row under it. They're read side by side, a cell at a time, and
 // ways that meet again go on as one, so the work doesn't double with each quote.
 fn Layout.can_read(self, header: [Piece], rows: [[Piece]]) -> Bool {
-  var pending: List<Progress> = [Progress { header, rows, columns: @columns.map(name => name[..]) }]
+  var pending: List<Unread> = [Unread { header, rows, columns: @columns.map(name => name[..]) }]
   var seen = Set<List<Int>>()
-  while pending.pop() is some(left) {
-    for heading in first_cells(left.header, @separator) {
+  while pending.pop() is some(unread) {
+    for heading in first_cells(unread.header, @separator) {
       name = heading.text.trim()
-      is_read = left.columns.has(name)
-      var ways: List<List<[Piece]>> = [[]]
-      for row in left.rows {
-        fitting = first_cells(row, @separator).filter(cell => {
-          cell.ends_row == heading.ends_row and (not is_read or @is_valid_cell(name, cell.text))
-        })
 
-        ways = ways.flat_map(way => fitting.map(cell => way + [cell.rest]))
+      // A way is one choice of how to read each row's next cell, and holds what that leaves of each
+      // row. There's no way if some row has no cell that fits.
+      var ways: List<List<[Piece]>> = [[]]
+      for row in unread.rows {
+        rests = @rests_of(row, heading, is_read: unread.columns.has(name))
+        ways = ways.flat_map(way => rests.map(rest => way + [rest]))
       }
 
-      columns = left.columns.filter(column => column != name)
+      columns = unread.columns.filter(column => column != name)
       for way in ways {
         if heading.ends_row {
           if columns.is_empty() { return true }
-        } else if seen.add([heading.rest.size, columns.size] + way.map(row => row.size)) {
-          pending.push(Progress { header: heading.rest, rows: way, columns })
+        } else {
+          next = Unread { header: heading.rest, rows: way, columns }
+          if seen.add(next.sizes()) { pending.push(next) }
         }
       }
     }
@@ -129,6 +130,23 @@ fn Layout.can_read(self, header: [Piece], rows: [[Piece]]) -> Bool {
 
   false
 }
+
+// Returns what's left of the row after each reading of its first cell that fits the heading.
+// `is_read` says that the heading is a column's, so that the cell has to be valid too.
+fn Layout.rests_of(self, row: [Piece], heading: Cell, is_read: Bool) -> List<[Piece]> {
+  from row
+
+  first_cells(row, @separator).filter_map(cell => {
+    fits = cell.ends_row == heading.ends_row
+      and (not is_read or @is_valid_cell(heading.text.trim(), cell.text))
+    if fits { cell.rest } else { none }
+  })
+}
+
+// Two ways have met if these are equal. Pieces are only taken from the front, so the number that's
+// left says which they are. Counting the columns is enough if the header has each one's name once,
+// since two ways that passed over different columns have then both failed already.
+fn Unread.sizes(self) -> List<Int> { [@header.size, @columns.size] + @rows.map(row => row.size) }
 
 // Says whether the sample row is still valid with this cell in the column.
 fn Layout.is_valid_cell(self, column: Str, cell: Str) -> Bool {
