@@ -2,11 +2,14 @@
 import csv
 import random
 import sponsor_invoice { Contract }
+import ./layouts {
+  Few, Style, appearance_header, audience_header, cells_in, insert_cell, season_header,
+}
 
 table Kind    | header: Str {
-  audience    | "broadcast,minute,viewers"
-  appearances | "broadcast,sponsor,placement,start,end,screen_percent,position,competing_logos"
-  season      | "match,result,audience,appearances"
+  audience    | audience_header
+  appearances | appearance_header
+  season      | season_header
 }
 
 // Line 0 is the header.
@@ -24,52 +27,34 @@ fn Kind.contents(self, sheet: Str) -> Text {
   match self {
     :audience => "{sponsor_invoice.read_audience(sheet)}"
     :appearances => {
-      audiences = sponsor_invoice.read_audience("broadcast,minute,viewers\nTV,0,5")
+      audiences = sponsor_invoice.read_audience("{audience_header}\nTV,0,5")
       "{sponsor_invoice.read_appearances(sheet, "Sol", audiences)}"
     }
     :season => "{sponsor_invoice.read_season(sheet, Contract { sponsor: "Sol" })}"
   }
 }
 
-table Separator | mark: csv.Separator {
-  comma         | ','
-  semicolon     | ';'
-  tab           | '\t'
-  bar           | '|'
-}
-
 type Rows = Int where 1 <= it <= 5
-type Position = Int where 0 <= it <= 9
-type Positions = List<Position> where 1 <= it.size <= 8
+type Positions = List<Few> where 1 <= it.size <= 8
 
 // An extra column is put in at each position, or at the end if the row is shorter.
-data Layout {
-  kind: Kind,
-  rows: Rows,
-  extras: Positions,
-  separator: Separator,
-  is_from_windows: Bool,
-}
+data Annotated { kind: Kind, rows: Rows, extras: Positions, style: Style }
 
 // `notes` has the extra cells of the header, and then those of each row.
-fn Layout.sheet(self, notes: [Text]) -> Text {
-  var text = ""
-  for number in 0..=@rows {
-    var cells = @kind.line(number).split(',').map(cell => "{cell}")
+fn Annotated.sheet(self, notes: [Text]) -> Text {
+  @style.sheet(List.filled_by(@rows + 1, number => {
+    var cells = cells_in(@kind.line(number))
     for at, position in @extras.sorted() {
-      cells.insert(min(position + at, cells.size), notes[number * @extras.size + at])
+      insert_cell(edit cells, position + at, @style.note(notes[number * @extras.size + at]))
     }
 
-    text += cells.join(",") + "\n"
-  }
-
-  newline = if @is_from_windows { "\r\n" } else { "\n" }
-  text.replace(",", "{Char(@separator.mark)}").replace("\n", newline)
+    cells
+  }))
 }
 
-fn Layout.note_count(self) -> Int { (@rows + 1) * @extras.size }
+fn Annotated.note_count(self) -> Int { (@rows + 1) * @extras.size }
 
-fn Layout.contents_without_notes(self) -> Text {
+fn Annotated.contents_without_notes(self) -> Text {
   @kind.contents(List.filled_by(@rows + 1, number => @kind.line(number)).join("\n"))
 }
 
@@ -103,26 +88,29 @@ fn notes_with_strays(count: Int, edit rng: random.Rng) -> List<Text> {
 }
 
 test "a sheet of valid rows is refused or loses none, whatever stray quotes it has" (
-  layout: Layout,
+  drawn: Annotated,
   seed: u32,
 ) {
   var rng = random.new(seed)
-  whole = layout.contents_without_notes()
+  whole = drawn.contents_without_notes()
   for _ in 0..100 {
-    sheet = layout.sheet(notes_with_strays(layout.note_count(), edit rng))
-    contents = layout.kind.contents(sheet) catch _ { continue }
-    rows = csv.rows(sheet, layout.separator.mark)
-    expect rows.size == layout.rows + 1
+    sheet = drawn.sheet(notes_with_strays(drawn.note_count(), edit rng))
+    contents = drawn.kind.contents(sheet) catch _ { continue }
+    rows = csv.rows(sheet, drawn.style.separator.mark)
+    expect rows.size == drawn.rows + 1
 
     // If every line has a pair of strays, the header too, they're quoted cells like any others.
-    if rows[0].size == layout.kind.header.split(',').count() + layout.extras.size {
+    if rows[0].size == drawn.kind.header.split(',').count() + drawn.extras.size {
       expect contents == whole
     }
   }
 }
 
-test "a sheet with real notes in any number of columns is read whole" (layout: Layout, seed: u32) {
+test "a sheet with real notes in any number of columns is read whole" (
+  drawn: Annotated,
+  seed: u32,
+) {
   var rng = random.new(seed)
-  notes = List.filled_by(layout.note_count(), _ => real_notes[rng.below(real_notes.size)])
-  expect layout.kind.contents(layout.sheet(notes)) == layout.contents_without_notes()
+  notes = List.filled_by(drawn.note_count(), _ => real_notes[rng.below(real_notes.size)])
+  expect drawn.kind.contents(drawn.sheet(notes)) == drawn.contents_without_notes()
 }
