@@ -96,3 +96,20 @@ pub fn NotesColumn.read_with(self, notes: [Text]) -> List<Broadcast> {
 }
 
 pub fn read_without_notes() -> List<Broadcast> { read_both(audience, appearances) }
+
+pub table Blank | text: Str {
+  empty         | ""
+  space         | " "
+  no_break      | "\u{a0}"
+  quoted        | "\"\""
+}
+
+pub type Margin = Int where 0 <= it <= 2
+
+// Blank cells around a sheet. `margin` is the number of empty columns to the left of the table.
+pub data Padding { rows_above: List<List<Blank>>, margin: Margin, style: Style }
+
+pub fn Padding.sheet(self, plain: Str) -> Text {
+  above = @rows_above.map(row => row.map(blank => "{blank.text}"))
+  @style.sheet(above + plain.lines().map(line => cells_in(",".repeat(@margin) + line)))
+}

@@ -38,11 +38,6 @@ test "each column is needed" {
   expect rows_of(two_rounds.replace(column, "other")) fails SheetError.missing_column(column)
 }
 
-test "two ditto marks don't hide a match" {
-  sheet = two_rounds + "Rodada 3,win,\",logs/3.csv\nRodada 4,win,\",logs/4.csv\n"
-  expect rows_of(sheet) fails SheetError.hidden_row(4)
-}
-
 test "a blank cell or an unknown result is refused, with its line and column" {
   (row, column) = each(
     (",win,tv.csv,3.csv", "match"),

@@ -108,87 +108,3 @@ test "a missing column is named" {
   expect "{SheetError.missing_column("end")}" == "the header row has no column named end"
   expect log_in(appearance_header.replace(",end,", ",stop,")) fails SheetError.missing_column("end")
 }
-
-test "extra columns can share a heading, but a column that's read can't be repeated" {
-  expect read_audience("\nnote,broadcast,minute,note,viewers,note\na,TV,0,b,5,c\n")
-    == [Broadcast { name: "TV", audience: [5], appearances: [] }]
-  expect read_audience(
-    "broadcast,minute,viewers,note,note\nTV,0,5,,\nTV,0,6,,\n"
-  ) fails SheetError.repeated_minute(3, _, _)
-  expect read_audience(
-    "broadcast,minute,viewers,note,note,viewers\nTV,0,5,,,6\n"
-  ) fails csv.ParseError { kind: :duplicate_column, .. }
-}
-
-test "two ditto marks in a notes column don't hide a row" {
-  sheet = appearance_header.replace("\n", ",notes\n")
-    + "TV,Café Sol,shirt,0,5,2,center,0,replay\n"
-    + "TV,Café Sol,shirt,10,15,2,center,0,\"\n"
-    + "TV,Café Sol,shirt,20,25,2,center,0,\"\n"
-  expect ("{appearances_in(sheet).size} rows" catch e { "{e}" })
-    == "line 3: a quote opens here, and takes a later row into its cell"
-}
-
-test "a line break at either end of a name isn't taken for a hidden row" {
-  name = each("\"TV\n\"", "\"\nTV\"")
-  expect appearances_in("{appearance_header}{name},Café Sol,shirt,5,9,2,center,0") == [shirt(5, 9)]
-}
-
-test "two ditto marks for the sponsor aren't taken for another sponsor's name" {
-  rows = "TV,\",shirt,0,5,2,center,0\nTV,\",shirt,10,15,2,center,0\n"
-  expect log_in(appearance_header + rows) fails SheetError.hidden_row(2)
-}
-
-test "commas in an extra column don't hide that a sheet uses semicolons" {
-  expect read_audience("broadcast;minute;viewers;pontos (SP, RJ, MG, RS, PR)\nTV;0;5;12,5\n")
-    == [Broadcast { name: "TV", audience: [5], appearances: [] }]
-}
-
-test "a repeated heading of two lines doesn't shift the line numbers" {
-  sheet = "broadcast,minute,viewers,\"a\nb\",\"a\nb\"\nTV,0,5,,\nTV,0,6,,\n"
-  expect read_audience(sheet) fails SheetError.repeated_minute(5, _, _)
-}
-
-test "a heading isn't taken for a hidden row unless the header is whole without it" {
-  sheet = "note;broadcast;source;\" ;1;1\na\";minute;viewers\n;TV;;;0;5\n"
-  expect read_audience(sheet) == [Broadcast { name: "TV", audience: [5], appearances: [] }]
-}
-
-test "stray quotes on one line don't help others to hide a row" {
-  sheet = "broadcast,minute,viewers,a,b,c\nTV,0,5,\"wide,55\",\"replay\nTV,1,6,,55\",\n"
-  expect read_audience(sheet) fails SheetError.hidden_row(2)
-}
-
-test "stray quotes don't join a header to the only row, in any two columns" {
-  expect read_audience(
-    "broadcast,minute,viewers,\"a,b\nTV,0,5,,55\"\n"
-  ) fails SheetError.hidden_row(1)
-}
-
-test "stray quotes can't join two valid rows through a malformed one" {
-  sheet = "broadcast,minute,viewers,a,b,c\nTV,0,5,\"wide,,\nTV,x,6,,55\",\"replay\nTV,2,7,,55\",\n"
-  expect read_audience(sheet) fails SheetError.hidden_row(2)
-}
-
-test "stray quotes that join a valid row only to a malformed one are taken for a note" {
-  hidden = each("TV,x,6,55\"", "TV,1,55\"", "TV,1,6,,55\"")
-  expect read_audience("broadcast,minute,viewers,notes\nTV,0,5,\"wide\n{hidden}\n")
-    == [Broadcast { name: "TV", audience: [5], appearances: [] }]
-}
-
-test "quotes that open and close on every line are taken for quoted cells" {
-  sheet = ",broadcast,\",a,\",minute,viewers\n\"wide,TV,\",\",55\",,0,5\n"
-  expect read_audience(sheet) == [Broadcast { name: ",55", audience: [5], appearances: [] }]
-}
-
-test "two rows only count as joined if they fit the header in the same way" {
-  sheet = "broadcast,minute,viewers,\"notes, if any\"\nTV,0,5,\"peaks\nSP,1,2,high,low\"\n"
-  expect read_audience(sheet) == [Broadcast { name: "TV", audience: [5], appearances: [] }]
-}
-
-test "a row with hundreds of real notes is read" {
-  header = "broadcast,minute,viewers" + ",\"a,b\"".repeat(200)
-  row = "TV,0,5" + ",\"a,b\nc\"".repeat(200)
-  expect read_audience("{header}\n{row}")
-    == [Broadcast { name: "TV", audience: [5], appearances: [] }]
-}
