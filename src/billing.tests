@@ -1,11 +1,7 @@
 import ./contracts { Bonuses }
-import ./samples { board, card, large, shirt }
+import ./samples { board, broadcast, card, large, shirt }
 
 fn no_limits() -> Contract { Contract { sponsor: "Aurora" } }
-
-fn broadcast(name: Str, viewers: Int, take appearances: List<Appearance>) -> Broadcast {
-  Broadcast { name, audience: [viewers], appearances }
-}
 
 fn fee_for(broadcasts: [Broadcast]) -> Amount {
   bill(card(), no_limits(), broadcasts, :draw, by_broadcast: false).fee

@@ -3,12 +3,7 @@ import ./broadcasts { Broadcast }
 import ./contracts { Contract }
 import ./money { Amount, Brl }
 import ./rate_card { Placement, RateCard }
-import ./samples { board, card, shirt }
-import ./tracks { Appearance }
-
-fn broadcast(name: Str, viewers: Int, take appearances: List<Appearance>) -> Broadcast {
-  Broadcast { name, audience: [viewers], appearances }
-}
+import ./samples { board, broadcast, card, shirt }
 
 fn row(name: Str, billed_seconds: Int, amount: Amount) -> BroadcastRow {
   BroadcastRow { broadcast: name, billed_seconds, amount }

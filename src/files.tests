@@ -3,6 +3,7 @@
 import random
 import sponsor_invoice { Invoice, Problem, SheetError, SponsorLog }
 import unicode
+import ./layouts { appearance_header, audience_header, cells_in }
 import ./matches { Shot, Terms, feed_names, place_names, sponsor }
 import ./model { model }
 import ./samples
@@ -101,7 +102,7 @@ fn contract_file(terms: Terms) -> Text {
 }
 
 fn Layout.sheet(self, header: Str, rows: [List<Text>]) -> Text {
-  var table_rows: List<List<Text>> = [header.split(',').map(name => "{name}")]
+  var table_rows: List<List<Text>> = [cells_in(header)]
   table_rows.extend(rows)
   for _ in 0..@notes_columns {
     for at, edit row in table_rows {
@@ -156,9 +157,8 @@ fn Entry.row(self, terms: Terms, layout: Layout) -> List<Text> {
 }
 
 fn read_sheets(audience: [List<Text>], appearances: [List<Text>], layout: Layout) -> SponsorLog {
-  audiences = sponsor_invoice.read_audience(layout.sheet("broadcast,minute,viewers", audience))
-  header = "broadcast,sponsor,placement,start,end,screen_percent,position,competing_logos"
-  sponsor_invoice.read_appearances(layout.sheet(header, appearances), sponsor, audiences)
+  audiences = sponsor_invoice.read_audience(layout.sheet(audience_header, audience))
+  sponsor_invoice.read_appearances(layout.sheet(appearance_header, appearances), sponsor, audiences)
 }
 
 fn billed(log: SponsorLog, terms: Terms) -> Invoice {
@@ -280,11 +280,10 @@ test "a minute that's repeated or missing stops the invoice, wherever it is" (
 }
 
 test "a broadcast that two audience sheets spell differently isn't billed twice" {
-  header = "broadcast,sponsor,placement,start,end,screen_percent,position,competing_logos"
   broadcasts = ["TV", "tv"].flat_map(name => {
-    audiences = sponsor_invoice.read_audience("broadcast,minute,viewers\n{name},0,1000000")
+    audiences = sponsor_invoice.read_audience("{audience_header}\n{name},0,1000000")
     sponsor_invoice.read_appearances(
-      "{header}\nTV,A,shirt,0,10,2,center,0",
+      "{appearance_header}\nTV,A,shirt,0,10,2,center,0",
       "A",
       audiences,
     ).broadcasts

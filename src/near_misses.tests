@@ -3,6 +3,7 @@
 import csv
 import sponsor_invoice { SheetError, SponsorLog }
 import unicode
+import ./layouts { appearance_header, audience_header }
 
 // Each has the ways to type one letter or digit.
 const letters: List<List<Text>> = [
@@ -50,9 +51,8 @@ fn log_of(names: [Text], sponsor: Str) -> SponsorLog {
     rows.write_row(["TV", name, "shirt", "0", "9", "2", "center", "0"])
   }
 
-  header = "broadcast,sponsor,placement,start,end,screen_percent,position,competing_logos\n"
-  audiences = sponsor_invoice.read_audience("broadcast,minute,viewers\nTV,0,5")
-  sponsor_invoice.read_appearances(header + rows.take_text(), sponsor, audiences)
+  audiences = sponsor_invoice.read_audience("{audience_header}\nTV,0,5")
+  sponsor_invoice.read_appearances("{appearance_header}\n{rows.take_text()}", sponsor, audiences)
 }
 
 test "a row with the sponsor's letters and digits is counted or refused, however they're typed" (

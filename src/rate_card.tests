@@ -1,4 +1,5 @@
 import sponsor_invoice
+import ./layouts { appearance_header, audience_header }
 import ./samples { card, plain }
 
 test "a size band starts at its own percent, and ends just before the next" {
@@ -90,10 +91,9 @@ test "on any card that's accepted, a sheet's row is never taken for another plac
     return
   }
 
-  header = "broadcast,sponsor,placement,start,end,screen_percent,position,competing_logos"
-  audiences = sponsor_invoice.read_audience("broadcast,minute,viewers\nTV,0,5")
+  audiences = sponsor_invoice.read_audience("{audience_header}\nTV,0,5")
   log = sponsor_invoice.read_appearances(
-    "{header}\nTV,A,\"{second}\",0,9,2,center,0",
+    "{appearance_header}\nTV,A,\"{second}\",0,9,2,center,0",
     "A",
     audiences,
   )

@@ -33,10 +33,13 @@ pub fn board(start: Int, end: Int, look: Look = plain) -> Appearance {
   Appearance { placement: "board", start, end, look }
 }
 
-// Ten seconds of the shirt earn one real for each thousand viewers.
-pub fn earning(reais: Int) -> List<Broadcast> {
-  [Broadcast { name: "TV", audience: [reais * 1000], appearances: [shirt(0, 10)] }]
+// A broadcast of one minute.
+pub fn broadcast(name: Str, viewers: Int, take appearances: List<Appearance>) -> Broadcast {
+  Broadcast { name, audience: [viewers], appearances }
 }
+
+// Ten seconds of the shirt earn one real for each thousand viewers.
+pub fn earning(reais: Int) -> List<Broadcast> { [broadcast("TV", reais * 1000, [shirt(0, 10)])] }
 
 // Returns a season in which each match earns one of the amounts, with a floor of 50 and a cap of
 // 120 for each.

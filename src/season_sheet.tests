@@ -1,8 +1,9 @@
 // Has the library read season sheets, with and without mistakes.
 import csv
 import sponsor_invoice { Contract, SeasonRow, SeasonTerms, SheetError }
+import ./layouts { season_header }
 
-const header = "match,result,audience,appearances\n"
+const header = season_header + "\n"
 const two_rounds = header + "Rodada 1,win,tv.csv,logs/1.csv\nSão Paulo,draw,tv.csv,logs/2.csv\n"
 
 fn rows_of(sheet: Str, season: SeasonTerms? = none) -> List<SeasonRow> {

@@ -1,28 +1,24 @@
+import ./layouts { appearance_header, audience_header }
 import ./samples { board, shirt, small }
 
-const audience_header = "broadcast,minute,viewers\n"
-
-const appearance_header =
-  "broadcast,sponsor,placement,start,end,screen_percent,position,competing_logos\n"
-
 fn log_in(sheet: Str) -> SponsorLog {
-  read_appearances(sheet, "Café Sol", read_audience("{audience_header}TV,0,5"))
+  read_appearances(sheet, "Café Sol", read_audience("{audience_header}\nTV,0,5"))
 }
 
 fn appearances_in(sheet: Str) -> List<Appearance> { log_in(sheet).broadcasts[0].appearances }
 
 fn audience_error(rows: Str) -> Text {
-  _ = read_audience(audience_header + rows) catch e { return "{e}" }
+  _ = read_audience("{audience_header}\n{rows}") catch e { return "{e}" }
   "accepted"
 }
 
 fn appearance_error(rows: Str) -> Text {
-  _ = appearances_in(appearance_header + rows) catch e { return "{e}" }
+  _ = appearances_in("{appearance_header}\n{rows}") catch e { return "{e}" }
   "accepted"
 }
 
 test "audience figures can come in any order" {
-  expect read_audience("{audience_header}TV,1,20\nStream,0,7\n tv ,0,10\n") == [
+  expect read_audience("{audience_header}\nTV,1,20\nStream,0,7\n tv ,0,10\n") == [
     Broadcast { name: "TV", audience: [10, 20], appearances: [] },
     Broadcast { name: "Stream", audience: [7], appearances: [] },
   ]
@@ -36,8 +32,8 @@ test "each minute needs exactly one figure" {
 
 test "a thousands separator is never taken for a decimal mark" {
   sheet = each(
-    "{audience_header}TV,0,1.000",
-    "{audience_header}TV,0,\"1,000\"",
+    "{audience_header}\nTV,0,1.000",
+    "{audience_header}\nTV,0,\"1,000\"",
     "broadcast;minute;viewers\nTV;0;1.000",
     "broadcast;minute;viewers\nTV;0;1,000",
   )
@@ -46,16 +42,16 @@ test "a thousands separator is never taken for a decimal mark" {
 
 test "only the sponsor's rows are kept, whatever their case" {
   rows = "TV,CAFÉ SOL,shirt,0:05,0:09,2,center,0\nRadio,Aurora,roof,0,9,2,center,0\ntv,Café Sol,board,1,2,0.5,center,0\n"
-  expect appearances_in(appearance_header + rows) == [shirt(5, 9), board(1, 2, small)]
+  expect appearances_in("{appearance_header}\n{rows}") == [shirt(5, 9), board(1, 2, small)]
 }
 
 test "each name that was left out is reported once" {
   rows = ["Aurora", "Café Sol", "Café Sal", "Aurora"].map(name => "TV,{name},shirt,0,9,2,center,0")
-  expect log_in(appearance_header + rows.join("\n")).other_sponsors == ["Aurora", "Café Sal"]
+  expect log_in("{appearance_header}\n{rows.join("\n")}").other_sponsors == ["Aurora", "Café Sal"]
 }
 
 test "a Brazilian spreadsheet's export is read" {
-  sheet = "\u{feff}{appearance_header.replace(",", ";")}TV;Café Sol;shirt;00:00:05;00:00:09;0,5;center;0\r\n;;;;;;;\r\n"
+  sheet = "\u{feff}{appearance_header.replace(",", ";")}\nTV;Café Sol;shirt;00:00:05;00:00:09;0,5;center;0\r\n;;;;;;;\r\n"
   expect appearances_in(sheet) == [shirt(5, 9, small)]
 }
 
@@ -75,7 +71,7 @@ test "a file with no header isn't taken for a match with nothing in it" {
   expect appearances_in(
     each("", "TV,Café Sol,shirt,5,9,2,center,0")
   ) fails SheetError.missing_column("broadcast")
-  expect appearances_in(appearance_header) == []
+  expect appearances_in("{appearance_header}\n") == []
 }
 
 test "no count or time in a sheet takes a thousands separator" {
@@ -86,12 +82,12 @@ test "no count or time in a sheet takes a thousands separator" {
   (expected_column, at) = each(("start", 3), ("end", 4), ("competing_logos", 7))
   var cells: List<Text> = ["TV", "Café Sol", "shirt", "0", "2000", "2", "center", "0"]
   cells[at] = written
-  sheet = appearance_header.replace(",", separator) + cells.join(separator)
+  sheet = appearance_header.replace(",", separator) + "\n" + cells.join(separator)
   expect log_in(sheet) fails csv.RecordError { column: expected_column, .. }
 }
 
 test "a screen percent has up to two decimal places, and may end in more zeros" {
-  expect appearances_in("{appearance_header}TV,Café Sol,shirt,5,9,0.5000,center,0")
+  expect appearances_in("{appearance_header}\nTV,Café Sol,shirt,5,9,0.5000,center,0")
     == [shirt(5, 9, small)]
   expect appearance_error("TV,Café Sol,shirt,5,9,0.501,center,0")
     == "screen_percent: must be a number with at most 2 decimal places, on line 2"

@@ -8,9 +8,10 @@ import server/scenarios {
   CommandResult, main_host, read_file, remove_file, run_command, write_file,
 }
 import ../example { appearances, audience, second_appearances }
+import ../layouts { season_header }
 import ./helpers { add_season_terms, printed, refusal, replace_in, season, terms, with_example }
 
-const header = "match,result,audience,appearances\n"
+const header = season_header + "\n"
 
 const three_rounds = header + """
   Round 1,win,audience.csv,1.csv
