@@ -44,17 +44,18 @@ data Input { path: Path, name: Text }
 
 fn given(file: cli.File) -> Input { Input { path: file.path(), name: file.text() } }
 
-fn load<T: Owned, E: Shown>(file: Input, parse: fn(Str) -> T fails E) -> T {
-  text = io.read_text(file.path) catch e { fail Failure.read_failed("{e.unquoted()}") }
+fn load<T: Owned, E: Shown>(
+  file: Input,
+  read_text: fn(Path) -> Text fails io.Error,
+  parse: fn(Str) -> T fails E,
+) -> T {
+  text = read_text(file.path) catch e { fail Failure.read_failed("{e.unquoted()}") }
   parse(text) catch e { fail Failure.bad_input("{file.name}: {e}") }
 }
 
-// Like `load`, inside `settings.load`, which can't use io.
-fn load_config<T: Owned, E: Shown>(file: Input, parse: fn(Str) -> T fails E) -> T {
-  text = read_config(file.path) catch e { fail Failure.read_failed("{e.unquoted()}") }
-  parse(text) catch e { fail Failure.bad_input("{file.name}: {e}") }
-}
+fn read_plain(path: Path) -> Text { io.read_text(path) }
 
+// This takes the place of `read_plain` inside `settings.load`, which can't use io.
 fn read_config(path: Path) -> Text {
   settings.read_file(path).into_text() else fail io.error(path, :not_utf8)
 }
@@ -62,8 +63,12 @@ fn read_config(path: Path) -> Text {
 data MatchFiles { audience: Input, appearances: Input }
 
 fn load_log(files: MatchFiles, sponsor: Str) -> SponsorLog {
-  audiences = load(files.audience, text => sponsor_invoice.read_audience(text))
-  load(files.appearances, text => sponsor_invoice.read_appearances(text, sponsor, audiences))
+  audiences = load(files.audience, read_plain, sponsor_invoice.read_audience)
+  load(
+    files.appearances,
+    read_plain,
+    text => sponsor_invoice.read_appearances(text, sponsor, audiences),
+  )
 }
 
 fn is_unseen(log: SponsorLog) -> Bool {
@@ -77,8 +82,8 @@ fn lone_match_output(options: Options) -> Text {
   appearances = given(options.appearances else fail needed("--appearances"))
   match_result = options.match_result else fail needed("--result")
 
-  card = load(given(options.rates), text => sponsor_invoice.read_rate_card(text))
-  contract = load(given(options.contract), text => sponsor_invoice.read_contract(text))
+  card = load(given(options.rates), read_plain, sponsor_invoice.read_rate_card)
+  contract = load(given(options.contract), read_plain, sponsor_invoice.read_contract)
   log = load_log(MatchFiles { audience, appearances }, contract.sponsor)
   invoice = sponsor_invoice.bill(
     card, contract, log.broadcasts, match_result, options.by_broadcast,
@@ -101,13 +106,15 @@ fn invoice_output(invoice: Invoice, options: Options) -> Text {
 
 data ListedMatch { name: Text, match_result: MatchResult, files: MatchFiles }
 
-// The season sheet is read as a config, so that the limits in package.stet allow the files that it
-// names and no others. That can't capture a variable, so it gets the options again.
+// The limits in package.stet only let the command read a file that an argument or a config names.
+// A match's sheets are named in the season sheet, so that's read as a config, in `settings.load`.
+// Nothing can be passed into that call, which is why this reads the options for itself, and the
+// contract too.
 fn load_contract_and_season() -> (Contract, List<ListedMatch>) {
   options = cli.given<Options>() catch e { fail Failure.wrong_option("{e}") }
   sheet = options.season else fail needed("--season")
-  contract = load_config(given(options.contract), text => sponsor_invoice.read_contract(text))
-  rows = load_config(given(sheet), text => sponsor_invoice.read_season(text, contract))
+  contract = load(given(options.contract), read_config, sponsor_invoice.read_contract)
+  rows = load(given(sheet), read_config, text => sponsor_invoice.read_season(text, contract))
   listed = rows.map(row => {
     files = MatchFiles {
       audience: named_in(sheet, row.audience),
@@ -135,7 +142,7 @@ fn named_in(sheet: cli.File, written: Str) -> Input {
 }
 
 fn season_output(options: Options) -> Text {
-  card = load(given(options.rates), text => sponsor_invoice.read_rate_card(text))
+  card = load(given(options.rates), read_plain, sponsor_invoice.read_rate_card)
   (contract, listed) = settings.load(() => load_contract_and_season())
 
   // The notices wait until the end, so that a refusal is all that's printed.
