@@ -2,9 +2,11 @@
 import cli
 import io
 import settings
-import sponsor_invoice { Contract, Invoice, MatchResult, Season, SponsorLog, Statement }
+import sponsor_invoice {
+  Contract, Invoice, MatchResult, Problem, Season, SeasonProblem, SponsorLog, Statement,
+}
 import system
-import unicode
+import ./notices { Notices }
 
 // Prints a sponsor's invoice for its time on screen during one match, or a season's statement.
 data Options {
@@ -71,13 +73,9 @@ fn load_log(files: MatchFiles, sponsor: Str) -> SponsorLog {
   )
 }
 
-fn is_unseen(log: SponsorLog) -> Bool {
-  log.broadcasts.all(broadcast => broadcast.appearances.is_empty())
-}
-
 fn needed(option: Str) -> Failure { :wrong_option("{option} is needed") }
 
-fn lone_match_output(options: Options) -> Text {
+fn bill_lone_match(options: Options, edit notices: Notices) -> Invoice {
   audience = given(options.audience else fail needed("--audience"))
   appearances = given(options.appearances else fail needed("--appearances"))
   match_result = options.match_result else fail needed("--result")
@@ -85,23 +83,8 @@ fn lone_match_output(options: Options) -> Text {
   card = load(given(options.rates), read_plain, sponsor_invoice.read_rate_card)
   contract = load(given(options.contract), read_plain, sponsor_invoice.read_contract)
   log = load_log(MatchFiles { audience, appearances }, contract.sponsor)
-  invoice = sponsor_invoice.bill(
-    card, contract, log.broadcasts, match_result, options.by_broadcast,
-  ) catch problem {
-    fail Failure.bad_input("{problem}")
-  }
-
-  // A name with a wrong letter still makes a valid invoice, so only the user can catch it.
-  for name in log.other_sponsors { Log.line("sponsor-invoice: left out the rows for {name}") }
-  if is_unseen(log) {
-    Log.line("sponsor-invoice: warning: no appearance is for {contract.sponsor}")
-  }
-
-  invoice_output(invoice, options)
-}
-
-fn invoice_output(invoice: Invoice, options: Options) -> Text {
-  if options.as_json { sponsor_invoice.as_json(invoice) } else { sponsor_invoice.as_text(invoice) }
+  notices.add_match(log, contract.sponsor)
+  sponsor_invoice.bill(card, contract, log.broadcasts, match_result, options.by_broadcast)
 }
 
 data ListedMatch { name: Text, match_result: MatchResult, files: MatchFiles }
@@ -141,41 +124,24 @@ fn named_in(sheet: cli.File, written: Str) -> Input {
   Input { path: Path.read(name) else fail Failure.read_failed("{name}: not a file's name"), name }
 }
 
-fn season_output(options: Options) -> Text {
+fn bill_season(options: Options, edit notices: Notices) -> Statement {
   card = load(given(options.rates), read_plain, sponsor_invoice.read_rate_card)
   (contract, listed) = settings.load(() => load_contract_and_season())
-
-  // The notices wait until the end, so that a refusal is all that's printed.
-  var season = Season.new(card, contract), notices = List<LogLine>(), left_out = Set<Text>()
+  var season = Season.new(card, contract)
   for played in listed {
     log = load_log(played.files, contract.sponsor) catch failure {
       fail failure.in_match(played.name)
     }
 
-    season.add_match(
-      played.name, log.broadcasts, played.match_result, options.by_broadcast,
-    ) catch problem {
-      fail Failure.bad_input("{problem}")
-    }
-
-    for name in log.other_sponsors {
-      if left_out.add(unicode.name_key(name)) {
-        notices.push("left out the rows for {name}, first in {played.name}")
-      }
-    }
-
-    if is_unseen(log) {
-      notices.push("warning: no appearance is for {contract.sponsor} in {played.name}")
-    }
+    notices.add_match(log, contract.sponsor, played.name)
+    season.add_match(played.name, log.broadcasts, played.match_result, options.by_broadcast)
   }
 
-  statement = sponsor_invoice.statement(season) catch problem {
-    fail Failure.bad_input("{problem}")
-  }
+  sponsor_invoice.statement(season)
+}
 
-  output = statement_output(statement, options)
-  for notice in notices { Log.line("sponsor-invoice: {notice}") }
-  output
+fn invoice_output(invoice: Invoice, options: Options) -> Text {
+  if options.as_json { sponsor_invoice.as_json(invoice) } else { sponsor_invoice.as_text(invoice) }
 }
 
 // Returns the whole statement, or the invoice that --match names.
@@ -192,7 +158,15 @@ fn statement_output(statement: Statement, options: Options) -> Text {
 }
 
 fn run(options: Options) {
-  output = if options.season is none { lone_match_output(options) } else { season_output(options) }
+  var notices = Notices.new()
+  output = if options.season is none {
+    invoice_output(bill_lone_match(options, edit notices), options)
+  } else {
+    statement_output(bill_season(options, edit notices), options)
+  }
+
+  // The notices wait until now, so that a refusal is all that's printed.
+  notices.print()
   io.write_stdout(output) catch e {
     fail Failure.write_failed("the output is incomplete: {e.text()}")
   }
@@ -209,11 +183,13 @@ fn main() -> u8 {
 
   run(options) catch failure {
     return match failure {
-      :wrong_option(message) =>
+      Failure(:wrong_option(message)) =>
         cli.report(cli.invalid("sponsor-invoice", system.unquoted_line(message)))
-      :bad_input(message) => report_error(1, message)
-      :read_failed(message) => report_error(2, message)
-      :write_failed(message) => report_error(3, message)
+      Failure(:bad_input(message)) => report_error(1, message)
+      Problem(problem) => report_error(1, "{problem}")
+      SeasonProblem(problem) => report_error(1, "{problem}")
+      Failure(:read_failed(message)) => report_error(2, message)
+      Failure(:write_failed(message)) => report_error(3, message)
     }
   }
 
