@@ -1,4 +1,4 @@
-// The library's entry point: `bill` turns a sponsor's appearances in one match into an invoice.
+// Turns a sponsor's appearances in one match into an invoice.
 part breakdown, ordinary, splitting
 
 import big
@@ -93,12 +93,23 @@ pub fn bill(
   by_broadcast: Bool,
 ) -> Invoice fails Problem {
   spec is_lone = contract.season is none
+
+  // A match is refused for season terms, bad data or too large an amount, and for nothing else.
+  claim terminates
   claim (fails :needs_season) == not is_lone
   claim if succeeds { is_billable(card, broadcasts) }
+  claim if fails :too_large { is_billable(card, broadcasts) }
   claim if is_lone and is_billable(card, broadcasts) {
     earned = prices_in_centavos(card, meter_all(card, broadcasts)).sum()
       + contract.bonus(match_result).units
     if earned <= Int.max_value() { succeeds } else { fails :too_large }
+  }
+
+  // A match of any realistic size is never too large.
+  claim if is_lone
+      and is_billable(card, broadcasts)
+      and is_ordinary(card, broadcasts, contract.bonus(match_result)) {
+    succeeds
   }
 
   // Two broadcasts that a sheet would take for one are never both billed.
@@ -110,38 +121,37 @@ pub fn bill(
     }
   }
 
-  claim if fails :too_large { is_billable(card, broadcasts) }
-  claim if is_lone
-      and is_billable(card, broadcasts)
-      and is_ordinary(card, broadcasts, contract.bonus(match_result)) {
-    succeeds
-  }
-
-  claim if succeeds {
-    result.fee >= contract.floor and if contract.cap is some(cap) { result.fee <= cap }
-  }
-
-  claim if succeeds {
-    result.lines.sum(line => line.amount.units) == result.exposure.units
-      and result.exposure + result.bonus + result.adjustment == result.fee
-  }
-
-  claim if succeeds { are_priced(result.lines, card, meter_all(card, broadcasts)) }
-  claim if succeeds { are_counted(result.lines, meter_all(card, broadcasts)) }
+  // The invoice is for this sponsor and this result, and for no season.
   claim if succeeds {
     result.sponsor == contract.sponsor and result.match_result == match_result
   }
 
   claim if succeeds { result.match_name is none and result.season_cut is none }
+
+  // Each line has its placement's seconds, and the price of those that are billed.
+  claim if succeeds { are_counted(result.lines, meter_all(card, broadcasts)) }
+  claim if succeeds { are_priced(result.lines, card, meter_all(card, broadcasts)) }
+
+  // The lines, the contract's bonus and the adjustment add up to the fee.
   claim if succeeds { result.bonus == contract.bonus(match_result) }
+  claim if succeeds {
+    result.lines.sum(line => line.amount.units) == result.exposure.units
+      and result.exposure + result.bonus + result.adjustment == result.fee
+  }
+
+  // The fee is between the floor and the cap, and is only ever adjusted to one of them.
+  claim if succeeds {
+    result.fee >= contract.floor and if contract.cap is some(cap) { result.fee <= cap }
+  }
+
   claim if succeeds and result.adjustment > 0 { result.fee == contract.floor }
   claim if succeeds and result.adjustment < 0 { result.fee == contract.cap }
+
+  // The broadcasts' rows are there just when they're asked for.
   claim if succeeds and not by_broadcast { has_no_rows(result) }
   claim if succeeds and by_broadcast {
     is_divided(result, card, names_of(broadcasts), meter_all(card, broadcasts))
   }
-
-  claim terminates
 
   if contract.season is not none { fail Problem.needs_season }
   if find_problem(card, broadcasts) is some(problem) { fail problem }
@@ -150,6 +160,24 @@ pub fn bill(
   invoice = invoice_for(card, contract, usages, match_result) else fail Problem.too_large
   if not by_broadcast { return invoice }
   with_rows(invoice, card, names_of(broadcasts), usages)
+}
+
+// How a call of `bill` ends, for the proofs that compare two calls. A refusal's details are left
+// out, since they can quote a record that only one of the calls has.
+type Outcome = billed(Invoice) | too_large | bad_data
+
+fn outcome(
+  card: RateCard,
+  contract: Contract,
+  broadcasts: [Broadcast],
+  match_result: MatchResult,
+  by_broadcast: Bool,
+) -> Outcome {
+  invoice = bill(card, contract, broadcasts, match_result, by_broadcast) catch problem {
+    return if problem is :too_large { :too_large } else { :bad_data }
+  }
+
+  :billed(invoice)
 }
 
 fn names_of(broadcasts: [Broadcast]) -> List<Text> {

@@ -33,23 +33,6 @@ spec fn is_split(whole: [Broadcast], split: [Broadcast], changed: Int, at: Int) 
     and every other in 0..whole.size { other == changed or split[other] == whole[other] }
 }
 
-// How a call of `bill` ends. A refusal's details are left out, since they can quote the cut record.
-type Outcome = billed(Invoice) | too_large | bad_data
-
-fn outcome(
-  card: RateCard,
-  contract: Contract,
-  broadcasts: [Broadcast],
-  match_result: MatchResult,
-  by_broadcast: Bool,
-) -> Outcome {
-  invoice = bill(card, contract, broadcasts, match_result, by_broadcast) catch problem {
-    return if problem is :too_large { :too_large } else { :bad_data }
-  }
-
-  :billed(invoice)
-}
-
 pub proof fn splitting_keeps_the_invoice(
   card: RateCard,
   contract: Contract,
