@@ -81,9 +81,6 @@ fn describe(broadcast: Str, appearance: Appearance) -> Text {
   "{appearance.placement} on {broadcast} from {start} to {end}"
 }
 
-// A rate is for a million viewers at full weight.
-const weighted_audience_per_rate = 1_000_000 * full_weight
-
 // Each broadcast has only this sponsor's appearances, in any order.
 pub fn bill(
   card: RateCard,
@@ -219,12 +216,12 @@ spec fn price_in_centavos(placement: Placement, usages: [Usage]) -> Int {
 
 spec fn prices_in_centavos(card: RateCard, usages: [List<Usage>]) -> [Int] {
   range_list(0, card.placements.size)
-    .map(at => price_in_centavos(card.placements[at], usages.map(row => row[at])))
+    .map(at => price_in_centavos(card.placements[at], usages.map(metered => metered[at])))
 }
 
 spec fn are_priced(lines: [Line], card: RateCard, usages: [List<Usage>]) -> Bool {
   lines.size == card.placements.size and every at, line in lines {
-    is_priced(line, card.placements[at], usages.map(row => row[at]))
+    is_priced(line, card.placements[at], usages.map(metered => metered[at]))
   }
 }
 
@@ -236,7 +233,7 @@ spec fn is_counted(line: Line, usages: [Usage]) -> Bool {
 }
 
 spec fn are_counted(lines: [Line], usages: [List<Usage>]) -> Bool {
-  every at, line in lines { is_counted(line, usages.map(row => row[at])) }
+  every at, line in lines { is_counted(line, usages.map(metered => metered[at])) }
 }
 
 fn find_problem(card: RateCard, broadcasts: [Broadcast]) -> Problem? {
@@ -258,7 +255,7 @@ fn find_problem(card: RateCard, broadcasts: [Broadcast]) -> Problem? {
   none
 }
 
-// Returns a row for each broadcast, with a column for each placement.
+// Returns what was metered in each broadcast, which is a usage for each placement.
 fn meter_all(card: RateCard, broadcasts: [Broadcast]) -> List<List<Usage>> {
   proved require every broadcast in broadcasts { broadcast.has_audience_throughout() }
   claim result.size == broadcasts.size
@@ -276,9 +273,9 @@ fn invoice_for(
   usages: [List<Usage>],
   match_result: MatchResult,
 ) -> Invoice? {
-  proved require every row in usages { row.size == card.placements.size }
-  proved require every row in usages {
-    every usage in row {
+  proved require every metered in usages { metered.size == card.placements.size }
+  proved require every metered in usages {
+    every usage in metered {
       usage.is_within_screen_time() and usage.weighted_audience.value() >= 0
     }
   }
@@ -293,12 +290,12 @@ fn invoice_for(
     invariant lines.sum(line => line.amount.units) == exposure.units
     invariant exposure.units == prices[..at].sum()
     invariant lines.size == at and every done, line in lines {
-      is_priced(line, card.placements[done], usages.map(row => row[done]))
-        and is_counted(line, usages.map(row => row[done]))
+      is_priced(line, card.placements[done], usages.map(metered => metered[done]))
+        and is_counted(line, usages.map(metered => metered[done]))
     }
 
     prove prices[..at].sum() + prices[at] <= prices.sum()
-    line = try line_for(placement, usages.map(row => row[at]))
+    line = try line_for(placement, usages.map(metered => metered[at]))
     exposure = try Brl.checked_add(exposure, line.amount)
     lines.push(line)
   }
@@ -338,7 +335,7 @@ fn line_for(placement: Placement, usages: [Usage]) -> Line? {
   }
 
   centavos = weighted_audience.mul_int(placement.rate.units)
-      .div_rounded(big.Integer.from_int(weighted_audience_per_rate), :half_even)
+      .div_rounded(big.Integer.from_int(rounding.per_centavo), :half_even)
     else never
 
   proof rounds_to_the_price(centavos.value(), placement, usages)
@@ -369,7 +366,7 @@ proof fn rounds_to_the_price(centavos: Int, placement: Placement, usages: [Usage
   require big.is_rounded_quotient(
     centavos,
     placement.rate.units * usages.sum(usage => usage.weighted_audience.value()),
-    weighted_audience_per_rate,
+    rounding.per_centavo,
     :half_even,
   )
   claim centavos == price_in_centavos(placement, usages) and centavos >= 0

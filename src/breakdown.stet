@@ -54,7 +54,7 @@ spec fn are_totals_of(totals: [BroadcastRow], names: [Text], lines: [Line]) -> B
 spec fn is_divided(invoice: Invoice, card: RateCard, names: [Text], usages: [List<Usage>]) -> Bool {
   (every at, line in invoice.lines {
     line.broadcasts is some(rows)
-      and are_rows_for(rows, card.placements[at], names, usages.map(row => row[at]))
+      and are_rows_for(rows, card.placements[at], names, usages.map(metered => metered[at]))
       and add_up_to(rows, line)
   })
     and invoice.broadcasts is some(totals)
@@ -104,10 +104,10 @@ fn with_rows(
   usages: [List<Usage>],
 ) -> Invoice {
   proved require names.size == usages.size, are_distinct(names), has_no_rows(invoice)
-  proved require every row in usages {
-    row.size == card.placements.size
-      and (every usage in row { usage.only_billed_seconds_earn() })
-      and row.sum(usage => usage.billed_seconds) <= Int.max_value()
+  proved require every metered in usages {
+    metered.size == card.placements.size
+      and (every usage in metered { usage.only_billed_seconds_earn() })
+      and metered.sum(usage => usage.billed_seconds) <= Int.max_value()
   }
 
   proved require are_priced(invoice.lines, card, usages)
@@ -117,7 +117,7 @@ fn with_rows(
   claim is_divided(result, card, names, usages)
 
   by_placement = List.filled_by(invoice.lines.size, at => {
-    divide(invoice.lines[at], card.placements[at], names, usages.map(row => row[at]))
+    divide(invoice.lines[at], card.placements[at], names, usages.map(metered => metered[at]))
   })
 
   prove every at, rows in by_placement {
@@ -126,7 +126,7 @@ fn with_rows(
         rows.filter(row => row.billed_seconds > 0),
         card.placements[at],
         names,
-        usages.map(row => row[at]),
+        usages.map(metered => metered[at]),
       )
   } by {
     unbilled_rows_are_empty(
@@ -134,7 +134,7 @@ fn with_rows(
       invoice.lines[at],
       card.placements[at],
       names,
-      usages.map(row => row[at]),
+      usages.map(metered => metered[at]),
     )
   }
 
@@ -143,8 +143,8 @@ fn with_rows(
     broadcasts: by_placement[at].filter(row => row.billed_seconds > 0),
   })
 
-  prove every at, row in usages {
-    by_placement.sum(rows => rows[at].billed_seconds) == row.sum(usage => usage.billed_seconds)
+  prove every at, metered in usages {
+    by_placement.sum(rows => rows[at].billed_seconds) == metered.sum(usage => usage.billed_seconds)
   }
 
   totals = totals_for(names, by_placement)

@@ -167,7 +167,6 @@ pub fn meter(card: RateCard, broadcast: Broadcast) -> List<Usage> {
   }
 
   claim every usage in result { usage.is_within_screen_time() }
-  claim every usage in result { usage.weighted_audience.value() >= 0 }
   claim every usage in result { usage.only_billed_seconds_earn() }
 
   // Overlapping placements never add up to more time than the sponsor was on screen.

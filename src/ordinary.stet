@@ -84,16 +84,16 @@ proof fn ordinary_charges(charges: [Charge?], audience: [Count], placement: Int)
 
 proof fn ordinary_prices(card: RateCard, usages: [List<Usage>]) {
   require is_ordinary_card(card), usages.size <= 20
-  require every row in usages {
-    row.size == card.placements.size
-      and every usage in row { 0 <= usage.weighted_audience.value() <= most_per_broadcast() }
+  require every metered in usages {
+    metered.size == card.placements.size
+      and every usage in metered { 0 <= usage.weighted_audience.value() <= most_per_broadcast() }
   }
 
   claim prices_in_centavos(card, usages).sum() <= 100 * 90_000_000_000_000_000
 
   prices = prices_in_centavos(card, usages)
   prove every at, price in prices { 0 <= price <= 90_000_000_000_000_000 } by {
-    ordinary_price(card.placements[at], usages.map(row => row[at]))
+    ordinary_price(card.placements[at], usages.map(metered => metered[at]))
   }
 
   sum_bounds(prices, price => price, 0, 90_000_000_000_000_000)

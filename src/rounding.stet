@@ -1,9 +1,11 @@
 // Rounds the parts of a rounded total so that they still add up to it, by the largest remainder
 // method. Rounding each part by itself can miss the total by several centavos.
 import big
+import ./rate_card { full_weight }
 
-// An exact amount is counted in these. There are this many in a centavo.
-pub const per_centavo = 1_000_000_000_000_000_000
+// An exact amount is a rate in centavos times a weighted audience. A rate is for a million viewers
+// at full weight, so this much of one makes a centavo.
+pub const per_centavo = 1_000_000 * full_weight
 
 // Says that the whole centavos are less than one from the exact amount.
 pub spec fn is_near(centavos: Int, exact: Int) -> Bool {
