@@ -11,6 +11,7 @@ import json
 import ./src/billing
 import ./src/broadcasts
 import ./src/contracts
+import ./src/fields
 import ./src/money
 import ./src/rate_card
 import ./src/report
@@ -22,6 +23,8 @@ import ./src/tracks
 
 pub type Brl = money.Brl
 pub type Amount = money.Amount
+pub type Count = fields.Count
+pub type Name = fields.Name
 
 pub type RateCard = rate_card.RateCard
 pub type Placement = rate_card.Placement
@@ -33,8 +36,6 @@ pub type ClutterWeights = rate_card.ClutterWeights
 pub type Weight = rate_card.Weight
 pub type CombinedWeight = rate_card.CombinedWeight
 pub type Percent = rate_card.Percent
-pub type Count = rate_card.Count
-pub type Name = rate_card.Name
 
 pub type Contract = contracts.Contract
 pub type Bonuses = contracts.Bonuses

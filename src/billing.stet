@@ -7,8 +7,9 @@ import unicode
 import ./broadcasts { Broadcast, Usage, audience_charged, meter, timeline }
 import ./charges { Charge }
 import ./contracts { Contract, MatchResult }
+import ./fields { Count }
 import ./money { Amount, Brl }
-import ./rate_card { Count, Look, Placement, RateCard, full_weight }
+import ./rate_card { Look, Placement, RateCard, full_weight }
 import ./rounding
 import ./timecode { Timecode }
 import ./tracks { Appearance, shows }

@@ -1,8 +1,9 @@
 // Measures how much each placement was seen in one broadcast.
 import big
 import ./charges { Charge, is_best_charge, most_valuable }
+import ./fields { Count }
 import ./glimpses { is_long_enough }
-import ./rate_card { CombinedWeight, Count, RateCard }
+import ./rate_card { CombinedWeight, RateCard }
 import ./tracks { Appearance, Track, is_best_weight, shows }
 
 // `audience` has the viewers in each minute, from minute 0, and so sets the broadcast's length.

@@ -1,7 +1,7 @@
 // What a sponsor has agreed to pay for each match and for a season, apart from the rate card.
 import json { Json }
+import ./fields { Name }
 import ./money { Amount }
-import ./rate_card { Name }
 
 // How the match ended for the club.
 pub type MatchResult = win | draw | loss

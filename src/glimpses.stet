@@ -1,5 +1,6 @@
 // Joins brief interruptions, and discards the appearances that are still too short.
-import ./rate_card { CombinedWeight, Count }
+import ./fields { Count }
+import ./rate_card { CombinedWeight }
 import ./tracks { Track }
 
 spec fn is_seen(track: [CombinedWeight?], second: Int) -> Bool {

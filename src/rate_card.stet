@@ -1,5 +1,6 @@
 // The club's prices: a rate for each placement, and the weights that adjust it.
 import json { Json }
+import ./fields { Count, Name }
 import ./money { Amount }
 
 // A factor on a placement's rate. The upper limit lets the product of three fit in an Int.
@@ -11,8 +12,6 @@ pub type CombinedWeight = Int where 0 <= it <= 1_000_000_000_000_000_000
 pub const full_weight = 1_000_000_000_000
 
 pub type Percent = Decimal(2) where 0 <= it <= 100, "must be 0 to 100"
-pub type Count = Int where it >= 0, "can't be negative"
-pub type Name = Text where not it.is_blank(), "can't be blank"
 pub type Position = center | edge | corner
 
 // How a logo looks on screen. One that takes none of it wasn't seen, so it has no Look to bill.

@@ -3,8 +3,9 @@ import unicode
 import ./billing { Invoice, Problem, bill }
 import ./broadcasts { Broadcast }
 import ./contracts { Contract, MatchResult }
+import ./fields { Name }
 import ./money { Amount, Brl }
-import ./rate_card { Name, RateCard }
+import ./rate_card { RateCard }
 
 // The matches so far. It keeps only their invoices, so one match's records are in memory at a time.
 pub type Season {

@@ -4,8 +4,9 @@ import csv
 import unicode
 import ./broadcasts { Broadcast }
 import ./contracts { Contract, MatchResult }
+import ./fields { Count, Name }
 import ./names
-import ./rate_card { Count, Look, Name, Percent, Position }
+import ./rate_card { Look, Percent, Position }
 import ./sheet_errors { SheetError }
 import ./sheet_reader { each_row }
 import ./timecode { Timecode }

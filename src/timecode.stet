@@ -1,5 +1,5 @@
 // A time in a broadcast, which staff write as 1:02:03, 62:03 or 3723.
-import ./rate_card { Count }
+import ./fields { Count }
 
 pub data Timecode { seconds: Count }
 
