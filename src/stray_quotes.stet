@@ -107,12 +107,13 @@ fn Layout.can_read(self, header: [Piece], rows: [[Piece]]) -> Bool {
   while pending.pop() is some(unread) {
     for heading in first_cells(unread.header, @separator) {
       name = heading.text.trim()
+      is_read = unread.columns.has(name)
 
       // A way is one choice of how to read each row's next cell, and holds what that leaves of each
       // row. There's no way if some row has no cell that fits.
       var ways: List<List<[Piece]>> = [[]]
       for row in unread.rows {
-        rests = @rests_of(row, heading, is_read: unread.columns.has(name))
+        rests = @rests_of(row, heading, is_read)
         ways = ways.flat_map(way => rests.map(rest => way + [rest]))
       }
 
@@ -120,9 +121,8 @@ fn Layout.can_read(self, header: [Piece], rows: [[Piece]]) -> Bool {
       for way in ways {
         if heading.ends_row {
           if columns.is_empty() { return true }
-        } else {
-          next = Unread { header: heading.rest, rows: way, columns }
-          if seen.add(next.sizes()) { pending.push(next) }
+        } else if seen.add(sizes_left(heading.rest, way, columns)) {
+          pending.push(Unread { header: heading.rest, rows: way, columns })
         }
       }
     }
@@ -146,7 +146,9 @@ fn Layout.rests_of(self, row: [Piece], heading: Cell, is_read: Bool) -> List<[Pi
 // Two ways have met if these are equal. Pieces are only taken from the front, so the number that's
 // left says which they are. Counting the columns is enough if the header has each one's name once,
 // since two ways that passed over different columns have then both failed already.
-fn Unread.sizes(self) -> List<Int> { [@header.size, @columns.size] + @rows.map(row => row.size) }
+fn sizes_left(header: [Piece], rows: [[Piece]], columns: [Str]) -> List<Int> {
+  [header.size, columns.size] + rows.map(row => row.size)
+}
 
 // Says whether the sample row is still valid with this cell in the column.
 fn Layout.is_valid_cell(self, column: Str, cell: Str) -> Bool {
