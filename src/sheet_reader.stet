@@ -2,11 +2,15 @@
 // extra columns.
 import csv
 import ./sheet_errors { SheetError }
-import ./stray_quotes { Layout, has_ditto_marks }
+import ./stray_quotes { Layout, Sample, has_ditto_marks }
 
-// Passes on each row that isn't blank, with its line number. `sample` is any valid row, for the
-// check of stray quotes.
-pub fn each_row<Row: csv.Csv + Owned, E>(written: Str, sample: Row, handle: fn(Int, Row) fails E) {
+// Passes on each row that isn't blank, with its line number. `sample` is for the check of stray
+// quotes.
+pub fn each_row<Row: csv.Csv + Owned, E>(
+  written: Str,
+  sample: Sample,
+  handle: fn(Int, Row) fails E,
+) {
   emptied = without_leading_blank_rows(written)
   sheet = if emptied is some(text) { text[..] } else { written }
   columns = csv.column_names<Row>()
@@ -24,7 +28,7 @@ pub fn each_row<Row: csv.Csv + Owned, E>(written: Str, sample: Row, handle: fn(I
   }
 
   options = record_options(separator)
-  layout = Layout.new(header.row, sample, separator, options)
+  layout = Layout<Row>.new(header.row, columns, sample, separator, options)
   if layout.hides_a_row(header.row) { fail SheetError.hidden_row(header.line) }
 
   while reader.next() {

@@ -9,6 +9,7 @@ import ./names
 import ./rate_card { Look, Percent, Position }
 import ./sheet_errors { SheetError }
 import ./sheet_reader { each_row }
+import ./stray_quotes { Sample }
 import ./timecode { Timecode }
 import ./tracks { Appearance }
 
@@ -35,26 +36,26 @@ pub data SeasonRow { name: Name, match_result: MatchResult, audience: Name, appe
 SeasonRow is csv.Csv { name as "match", match_result as "result" }
 
 // To tell whether stray quotes hide a row, `each_row` tries single cells in a row that's otherwise
-// valid. Any valid row will do for that.
-const audience_sample = AudienceRow { broadcast: "TV", minute: 0, viewers: 1 }
+// valid. Any valid cells will do for that, in any order.
+const audience_sample: Sample = [("broadcast", "TV"), ("minute", "0"), ("viewers", "1")]
 
-const appearance_sample = AppearanceRow {
-  broadcast: "TV",
-  sponsor: "Sol",
-  placement: "shirt",
-  start: Timecode { seconds: 0 },
-  end: Timecode { seconds: 1 },
-  screen_percent: 1,
-  position: :center,
-  competing_logos: 0,
-}
+const appearance_sample: Sample = [
+  ("broadcast", "TV"),
+  ("sponsor", "Sol"),
+  ("placement", "shirt"),
+  ("start", "0"),
+  ("end", "1"),
+  ("screen_percent", "1"),
+  ("position", "center"),
+  ("competing_logos", "0"),
+]
 
-const season_sample = SeasonRow {
-  name: "Round 1",
-  match_result: :win,
-  audience: "tv.csv",
-  appearances: "1.csv",
-}
+const season_sample: Sample = [
+  ("match", "Round 1"),
+  ("result", "win"),
+  ("audience", "tv.csv"),
+  ("appearances", "1.csv"),
+]
 
 // One broadcast's figures so far, which may come in any order.
 data Figures { name: Text, viewers_by_minute: Map<Int, Count> = Map() }

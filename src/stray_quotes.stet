@@ -13,45 +13,26 @@ data Cell { text: Text, ends_row: Bool, rest: [Piece] }
 // and the columns that the header still has to name.
 data Unread { header: [Piece], rows: List<[Piece]>, columns: List<Str> }
 
-// How one sheet's rows are read. `columns` has the headings of those that are read, and `sample`
-// has a valid cell for each.
+// A valid cell for each column that's read, by its heading, in any order.
+pub type Sample = [(Str, Str)]
+
+// How one sheet's rows are read. `columns` has the headings of those that are read.
 pub type Layout<Row: csv.Csv + Owned> {
   header: List<Piece>,
   columns: List<Text>,
-  sample: List<Text>,
+  sample: Sample,
   separator: csv.Separator,
   options: csv.RecordOptions,
 }
 
-// `sample` is any valid row.
 pub fn Layout.new(
   headings: [Text],
-  sample: Row,
+  columns: [Text],
+  sample: Sample,
   separator: csv.Separator,
   options: csv.RecordOptions,
 ) -> Layout<Row> {
-  Layout {
-    header: pieces_of(headings, separator),
-    columns: csv.column_names<Row>(),
-    sample: cells_of(sample, separator, options) catch _ { panic("the sample row is valid") },
-    separator,
-    options,
-  }
-}
-
-fn cells_of<Row: csv.Csv>(
-  row: Row,
-  separator: csv.Separator,
-  options: csv.RecordOptions,
-) -> List<Text> {
-  var writer = csv.Writer.for_programs(separator)
-  if options.decimal_mark is some(mark) { writer.use_decimal_mark(mark) }
-  writer.write_header<Row>()
-  writer.write_record(row)
-  text = writer.take_text()
-  var reader = csv.named_reader(text, separator)
-  _ = reader.next()
-  reader.row
+  Layout { header: pieces_of(headings, separator), columns, sample, separator, options }
 }
 
 // Says whether what CSV took for one row, or for the header, is really several.
@@ -153,9 +134,10 @@ fn sizes_left(header: [Piece], rows: [[Piece]], columns: [Str]) -> List<Int> {
 // Says whether the sample row is still valid with this cell in the column.
 fn Layout.is_valid_cell(self, column: Str, cell: Str) -> Bool {
   var writer = csv.Writer.for_programs(@separator)
-  writer.write_row(@columns)
-  for at, usual in @sample {
-    writer.write_cell(if @columns.get(at) == column { cell } else { usual })
+  for (heading, _) in @sample { writer.write_cell(heading) }
+  writer.end_row()
+  for (heading, usual) in @sample {
+    writer.write_cell(if heading == column { cell } else { usual })
   }
 
   _ = csv.decode<Row>(writer.take_text(), @separator, @options) catch _ { return false }
