@@ -90,13 +90,14 @@ fn Layout.can_read(self, header: [Piece], rows: [[Piece]]) -> Bool {
       name = heading.text.trim()
       is_read = unread.columns.has(name)
 
-      // A way is one choice of how to read each row's next cell, and holds what that leaves of each
-      // row. There's no way if some row has no cell that fits.
+      // A way is one choice of reading for each row's next cell, and has what's left of the rows.
       var ways: List<List<[Piece]>> = [[]]
       for row in unread.rows {
         rests = @rests_of(row, heading, is_read)
         ways = ways.flat_map(way => rests.map(rest => way + [rest]))
       }
+
+      if ways.is_empty() { continue }  // Some row has no cell that fits the heading.
 
       columns = unread.columns.filter(column => column != name)
       for way in ways {
