@@ -35,9 +35,9 @@ To bill your own match, start from the four files in example/.
 - **rates.json** gives each placement's `rate`, in reais for one second before a million viewers. It has a weight for each band of size, each position, and 0, 1, 2… competing logos, where the last covers any more. It also gives the longest interruption that's joined, and the shortest appearance that earns.
 - **contract.json** names the `sponsor`. It may have a `floor` and a `cap` for the match, and `bonuses` for a `win`, a `draw` or a `loss`.
 - **audience.csv** gives each broadcast's viewers in every minute, from minute 0.
-- **appearances.csv** has a row for each time that a logo was seen, in any broadcast. `start` and `end` are whole seconds from the start of that broadcast, written as `1:02:03`, `62:03` or `3723`, so 0:10 to 0:20 is ten seconds. `screen_percent` is the logo's share of the screen, and `position` is `center`, `edge` or `corner`.
+- **appearances.csv** has a row for each time that a logo was seen. `start` and `end` are whole seconds from the start of that broadcast, written as `1:02:03`, `62:03` or `3723`, so 0:10 to 0:20 is ten seconds. `screen_percent` is the logo's share of the screen, and `position` is `center`, `edge` or `corner`.
 
-`--result` is `win`, `draw` or `loss`, and `--json` prints JSON. An option that takes a value can only be given once. The command exits with 1 for a mistake in the data, 2 for a wrong option or a file that can't be read, and 3 if the output couldn't be written.
+`--result` is `win`, `draw` or `loss`, and `--json` prints JSON. An option that takes a value can only be given once, so a match has one appearances sheet for all its broadcasts. The command exits with 1 for a mistake in the data, 2 for a wrong option or a file that can't be read, and 3 if the output couldn't be written.
 
 ## What each broadcast earned
 Add `--by-broadcast` to the command above:
@@ -61,7 +61,7 @@ Cut to the cap                                             -R$ 910,00
 Fee                                                      R$ 12.000,00
 ```
 
-A placement lists the broadcasts in which it was billed, and Exposure lists them all, in the audience sheet's order and first spelling. A placement's rows are rounded to add up to it, so a row can be a centavo from what that broadcast would be billed alone. In JSON, each line and the invoice gain a list named `broadcasts`, whose items have `broadcast`, `billed_seconds` and `amount`.
+A placement lists the broadcasts in which it was billed, and Exposure lists them all, in the audience sheet's order and first spelling. A placement's rows are rounded to add up to it, so a row can be a centavo from what that broadcast would be billed alone. The bonus, the adjustment and a season's cut aren't divided. In JSON, each line and the invoice gain a list named `broadcasts`, whose items have `broadcast`, `billed_seconds` and `amount`.
 
 ## Billing a season
 `--season` takes the place of `--audience`, `--appearances` and `--result`, and prints a statement:
@@ -88,7 +88,7 @@ Still to earn        R$ 5.000,00
 Left under the cap  R$ 10.000,00
 ```
 
-Add `--match "Round 2"` to print that match's invoice instead, which `--by-broadcast` needs here. `--json` works for both, and a statement's JSON includes each invoice. A mistake in any match stops everything, and the refusal names the match.
+Add `--match "Round 2"` to print that match's invoice instead. `--json` works for both, and a statement's JSON includes each invoice. `--by-broadcast` only works with `--match`. A mistake in any match stops everything, and the refusal names the match.
 
 The season sheet has a row for each match so far, if any, in the order played. Its columns are `match`, `result`, `audience` and `appearances`, and the last two are paths from the sheet's folder. Matches may share an audience sheet. A blank or repeated name, a repeated appearances path, or more rows than the season has matches gets the sheet refused.
 
@@ -142,7 +142,7 @@ Pass `by_broadcast: true` to `bill` or `add_match` to get each broadcast's rows.
 - Files are UTF-8. A sheet can use commas, or semicolons with decimal commas. Rows of blank cells are skipped, but count in line numbers.
 - Write money with no thousands separator and at most two digits after the point, as in `12000.00`. `12.000` is refused.
 - A `screen_percent` of 0 is refused in any of the sponsor's rows. Remove the row, or write at least 0.01.
-- Write the sponsor's name in full on every row, in any case. A near miss, which has the same letters and digits but other accents, spaces or punctuation, is refused, as `Cafe Aurora` is. So is a name with no letter or digit, such as `-`, unless it's the contract's.
+- Write the sponsor's name in full on every row. Capitals don't matter. A near miss, which has the same letters and digits but other accents, spaces or punctuation, is refused, as `Cafe Aurora` is. So is a name with no letter or digit, such as `-`, unless it's the contract's.
 - A quoted cell can have several lines. But ditto marks (`"`) get the sheet refused, and so do other stray quotes that join a valid row to another or to the header.
 
 [NOTES.md](NOTES.md) has the finer rules.
@@ -160,7 +160,7 @@ Two real sponsors need names that differ in a letter or a digit. A match whose l
 
 ## What's proved
 The proofs cover the billing, from the values that the library is given to those that it returns.
-- **Seconds.** Glimpses earn nothing. Every other second on screen is billed once in its broadcast, at the most valuable placement, and no second is billed unless a record shows it. A line's counts of seconds are exact.
+- **Seconds.** A glimpse earns nothing. A second in which any longer appearance is on screen is billed once in its broadcast, at the most valuable of them. No second is billed at a placement unless a record shows it then. A line's counts of seconds are exact.
 - **Amounts.** Each line is the exact price of its billed seconds, at the rate card's weights, rounded once to the centavo. The lines, the contract's bonus and the adjustment add up to the fee. That's between the floor and the cap, and is only ever adjusted to one of them.
 - **Records.** Splitting, reordering or repeating a broadcast's records never changes the invoice, or whether there is one.
 - **Broadcasts' rows.** Asking for them changes nothing else. A placement's row has exactly that broadcast's billed seconds, and is less than a centavo from their price. The rows add up to their line, and to the exposure.
