@@ -1,5 +1,5 @@
-// These tests run the real main on seasons of the example's match, whose exposure is R$ 9.910,00.
-// The sheets are in the folder club, and the command is run from the one above it.
+// Runs the command on seasons. Those that `start_season` writes repeat the example's match, whose
+// exposure is R$ 9.910,00. Their sheets are in the folder club, below the one that it's run from.
 import file_details
 import json
 import sponsor_invoice { Brl, Statement }
